@@ -1,0 +1,20 @@
+# Notes
+
+## Open questions
+1. **What does a log line mean?** The spec names three values and no format. A line
+   `125, 37.5, 4` is taken as one failure at 125 °C after 37.5 hours, at which point 4 other units
+   were taken out, still running. The third value is not a running count of what's left in the
+   oven. A run that the clock ends has no failure to hang its survivors on, so such a line may add
+   `no failure`.
+2. **Which likelihood?** The spec doesn't name a life distribution. Lives are taken as Weibull,
+   with one fitted shape for all ovens and an Arrhenius scale. Early failures have a falling rate,
+   and a constant-rate model would bias the energy.
+3. **Should headings, comments and blank lines be let through?** The spec says that every line is
+   used or reported, so they're reported as rejected like any other line that isn't data.
+
+## Rules that must always hold
+1. An oven time covers the field life that I asked for, and one minute less wouldn't.
+2. A hotter oven never gets a longer time than a cooler one.
+3. Every line of my log is either used or reported as rejected with its number, and never both.
+4. I'm never given a fit or an oven time from an activation energy that isn't positive.
+5. A fit that's printed is the peak of the likelihood. If it doesn't settle, I'm told so instead.

@@ -1,0 +1,61 @@
+// Finds the peak of a concave function of three numbers by Newton's method.
+import arrays
+import extra/dual { Dual }
+import ./matrix { Matrix, Vector }
+
+// A number that carries its exact first and second derivatives.
+pub type Curved = Dual<Dual<F64, 3>, 3>
+
+// A function's value, slopes and curvature at one position. The curvature is minus the matrix of
+// second derivatives, so it's positive definite at a peak.
+pub data Point { at: Vector, value: F64, slopes: Vector, curvature: Matrix }
+
+const max_steps = 100
+const step_tolerance = 1e-9
+
+// Close to the peak, a step gains less than the rounding error of a long sum.
+const value_tolerance = 1e-9
+
+// What to add to the curvature, in turn, until a step doesn't go downhill. The first is Newton's
+// own step, and the later ones are ever shorter and closer to the steepest way up.
+const dampings = [0.0, 1e-4, 1e-2, 1.0, 1e1, 1e2, 1e3, 1e4, 1e5, 1e6, 1e7, 1e8, 1e10, 1e12]
+
+// Returns none if the search doesn't settle. The tolerances suit inputs that are scaled to about 1.
+pub fn find_peak(start: Vector, f: fn([Curved; 3]) -> Curved) -> Point? {
+  claim if result is some(peak) { is_settled(peak) }
+
+  var point = evaluate(start, f)
+  for _ in 0..max_steps {
+    if is_settled(point) { return point }
+    point = try climb(point, f)
+  }
+
+  none
+}
+
+// This looks at the undamped step and not at the slopes or the gain, since those also fade away on
+// a function that keeps rising toward a limit.
+pub fn is_settled(point: Point) -> Bool {
+  step = matrix.solve(point.curvature, point.slopes) else return false
+  every i in 0..matrix.size { step[i].abs() <= step_tolerance * (1.0 + point.at[i].abs()) }
+}
+
+fn climb(from: Point, f: fn([Curved; 3]) -> Curved) -> Point? {
+  lowest_allowed = from.value - value_tolerance * (1.0 + from.value.abs())
+  for damping in dampings {
+    curvature = matrix.add_to_diagonal(from.curvature, damping)
+    step = matrix.solve(curvature, from.slopes) else continue
+    next = evaluate(matrix.add(from.at, step), f)
+
+    // A step out of the function's domain gives NaN, which fails this test too.
+    if next.value >= lowest_allowed { return next }
+  }
+
+  none
+}
+
+fn evaluate(at: Vector, f: fn([Curved; 3]) -> Curved) -> Point {
+  y = f(Dual.variables(Dual.variables(at)))
+  curvature = arrays.map(y.d, slope => arrays.map(slope.d, second => -second))
+  Point { at, value: y.real(), slopes: y.v.d, curvature }
+}

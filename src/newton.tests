@@ -1,0 +1,28 @@
+import extra/dual { Elementary }
+
+fn is_at(peak: Point?, expected: Vector) -> Bool {
+  peak is some(point) and every i in 0..3 { (point.at[i] - expected[i]).abs() < 1e-8 }
+}
+
+test "a quadratic's peak and curvature are found" {
+  peak = find_peak([9.0, -9.0, 0.0], ([x, y, z]) => {
+    -(x - 1.0).powi(2) - (x - y).powi(2) - 3.0 * (z + 2.0).powi(2)
+  })
+
+  expect is_at(peak, [1.0, 1.0, -2.0])
+  expect peak?.curvature == [[4.0, -2.0, 0.0], [-2.0, 2.0, 0.0], [0.0, 0.0, 6.0]]
+}
+
+test "a step that would overshoot, or leave the domain, is shortened" {
+  peak = find_peak([50.0, 8.0, -30.0], ([x, y, z]) => x.ln() - x - y.cosh().ln() + z - z.exp())
+  expect is_at(peak, [1.0, 0.0, 0.0])
+}
+
+test "a function with no single peak doesn't settle" {
+  start = [1.0, 1.0, 1.0]
+  expect find_peak(start, ([x, y, z]) => x.ln() - y * y - z * z) is none
+  expect find_peak(start, ([x, y, z]) => -x.exp() - y * y - z * z) is none
+  expect find_peak(start, ([x, y, z]) => -(x - y).powi(2) - z * z) is none
+  expect find_peak([0.0, 0.0, 0.0], ([x, y, z]) => x * x - y * y - z * z) is none
+  expect find_peak(start, ([x, _, _]) => x * F64.nan()) is none
+}

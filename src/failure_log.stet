@@ -70,3 +70,7 @@ pub fn FailureLog.add_line(edit self, line: [u8]) {
     :rejected(problem) => @rejections.push(Rejection { line_number: @line_count, problem })
   }
 }
+
+pub fn FailureLog.observations(self) -> List<Observation> {
+  @entries.map(entry => entry.observation)
+}

@@ -2,3 +2,15 @@
 
 pub type Celsius = F64 where -273.15 < it <= F64.max_value(), "has to be above absolute zero"
 pub type Hours = F64 where 0.0 < it <= F64.max_value(), "has to be above zero"
+
+// An activation energy, in electronvolts.
+pub type Energy = F64 where 0.0 < it <= F64.max_value()
+
+const boltzmann_ev_per_kelvin = 8.617333262e-5
+
+// Returns 1/kT. By the Arrhenius law, life is proportional to exp(energy * coldness).
+pub fn coldness(temperature: Celsius) -> F64 {
+  1.0 / (temperature + 273.15) / boltzmann_ev_per_kelvin
+}
+
+expect coldness(26.85).is_near(1.0 / 0.025852, 1e-4)  // At 300 K, kT is 25.852 meV.

@@ -1,0 +1,119 @@
+// Fits the Arrhenius-Weibull model to a log by maximum likelihood. A unit at temperature T survives
+// t hours with probability exp(-(t / life) ^ shape), where life is proportional to exp(energy /
+// kT).
+import extra/dual { Dual, Elementary }
+import ./failure_log { Observation }
+import ./matrix { Vector }
+import ./newton { Point }
+import ./units { Energy }
+
+// Each error is one standard error.
+pub data Fit { energy: Energy, energy_error: F64, shape: F64, shape_error: F64 }
+
+pub table Refusal | message: Str {
+  no_failures     | "the log has no failures to fit"
+  one_temperature | "a fit needs failures at two or more temperatures"
+  unsettled       | "the fit didn't settle. The log may need more failures, at different hours"
+  not_positive    | "the fitted activation energy isn't positive, so heat doesn't speed up failures"
+}
+
+// Anything less prints as 0.0000 eV. Without this margin, rounding error could pass off an energy
+// of exactly zero as positive.
+const least_positive_energy = 0.00005
+
+pub fn fit(observations: [Observation]) -> Fit {
+  claim if succeeds { result.energy >= least_positive_energy }
+
+  model = Model.new(observations)
+  peak = newton.find_peak(model.first_guess(), parameters => model.log_likelihood(parameters))
+    else fail Refusal.unsettled
+
+  parameters = Dual.variables(peak.at)
+  energy = model.energy(parameters)
+  shape = model.shape(parameters)
+  if energy.v < least_positive_energy { fail Refusal.not_positive }
+  Fit {
+    energy: Energy.of(energy.v) else fail Refusal.unsettled,
+    energy_error: standard_error(peak, energy.d),
+    shape: shape.v,
+    shape_error: standard_error(peak, shape.d),
+  }
+}
+
+// The delta method, for a quantity with these slopes. The parameters' covariance is the inverse of
+// the curvature.
+fn standard_error(peak: Point, slopes: Vector) -> F64 {
+  spread = matrix.solve(peak.curvature, slopes) else panic("a peak's curvature can be inverted")
+  matrix.dot(slopes, spread).sqrt()
+}
+
+// Shifts and shrinks a quantity to about -1..1. Unscaled, every oven has nearly the same coldness,
+// and the energy is hard to tell from the offset.
+type Axis { center: F64, span: F64 }
+
+fn Axis.around(values: [F64]) -> Axis {
+  center = values.sum() / F64(values.size)
+
+  // The least span keeps values that are all alike from being divided by zero.
+  var span = 1.0
+  for value in values { span = max(span, (value - center).abs()) }
+  Axis { center, span }
+}
+
+fn Axis.scale(self, value: F64) -> F64 { (value - @center) / @span }
+
+// An observation on the model's axes.
+type Sample { coldness: F64, log_hours: F64, failures: F64, units: F64 }
+
+// The parameters are [time_slope, cold_slope, offset], and the log of a unit's cumulative hazard is
+// `time_slope * log_hours - cold_slope * coldness + offset`. In those terms the log-likelihood is
+// concave, so a peak that Newton's method finds is the only one.
+type Model { samples: List<Sample>, cold_axis: Axis, time_axis: Axis }
+
+fn Model.new(observations: [Observation]) -> Model {
+  failed = observations.filter(each => each.has_failure)
+  first = failed.first() else fail Refusal.no_failures
+  if failed.all(each => units.coldness(each.oven) == units.coldness(first.oven)) {
+    fail Refusal.one_temperature
+  }
+
+  cold_axis = Axis.around(failed.map(each => units.coldness(each.oven)))
+  time_axis = Axis.around(observations.map(each => each.hours.ln()))
+  samples = observations.map(each => {
+    failures = if each.has_failure { 1.0 } else { 0.0 }
+    Sample {
+      coldness: cold_axis.scale(units.coldness(each.oven)),
+      log_hours: time_axis.scale(each.hours.ln()),
+      failures,
+      units: failures + F64(each.still_running),
+    }
+  })
+
+  Model { samples, cold_axis, time_axis }
+}
+
+// Leaves out a term that doesn't depend on the parameters.
+fn Model.log_likelihood<T: Elementary>(self, parameters: [T; 3]) -> T {
+  [time_slope, cold_slope, offset] = parameters
+  var total = time_slope.ln() * @failure_count()
+  for sample in @samples {
+    log_hazard = time_slope * sample.log_hours - cold_slope * sample.coldness + offset
+    total += log_hazard * sample.failures - log_hazard.exp() * sample.units
+  }
+
+  total
+}
+
+// Temperature has no effect, and the offset predicts as many failures as there were.
+fn Model.first_guess(self) -> Vector {
+  exposure = @samples.sum(sample => sample.units * sample.log_hours.exp())
+  [1.0, 0.0, (@failure_count() / exposure).ln()]
+}
+
+fn Model.failure_count(self) -> F64 { @samples.sum(sample => sample.failures) }
+
+fn Model.shape<T: Elementary>(self, parameters: [T; 3]) -> T { parameters[0] / @time_axis.span }
+
+fn Model.energy<T: Elementary>(self, parameters: [T; 3]) -> T {
+  parameters[1] / @cold_axis.span / @shape(parameters)
+}

@@ -1,3 +1,5 @@
+import arrays
+import random
 import ./failure_log { Count }
 import ./units { Celsius, Hours }
 
@@ -70,4 +72,93 @@ test "any log gives a refusal or a fit made of finite numbers" (observations: Li
   for number in [fitted.energy_error, fitted.shape, fitted.shape_error] {
     expect number.is_finite() and number > 0.0
   }
+}
+
+// A plain version of the model, in the textbook's terms, with no duals, axes or Newton steps. It
+// returns the log-likelihood at the best life scale, which has a closed form.
+fn plain_log_likelihood(log: [Observation], energy: F64, shape: F64) -> F64 {
+  var exposure = 0.0, failed = 0.0, total = 0.0
+  for line in log {
+    speedup = (energy / 8.617333262e-5 * (1.0 / 398.15 - 1.0 / (line.oven + 273.15))).exp()
+    aged = (line.hours * speedup).pow(shape)
+    exposure += aged * F64(line.still_running)
+    if line.has_failure {
+      exposure += aged
+      failed += 1.0
+      total += (shape * aged / line.hours).ln()
+    }
+  }
+
+  total + failed * (failed / exposure).ln() - failed
+}
+
+// Draws lives for `unit_count` units in each of three ovens. The life scale is 1,000 hours at 125
+// °C.
+fn simulated_log(
+  edit rng: random.Rng,
+  energy: F64,
+  shape: F64,
+  unit_count: Int,
+  run_hours: Hours,
+) -> List<Observation> {
+  var log = List<Observation>()
+  for oven in [100.0, 125.0, 150.0] {
+    life = 1000.0 * (energy / 8.617333262e-5 * (1.0 / (oven + 273.15) - 1.0 / 398.15)).exp()
+    lives = List.filled_by(unit_count, _ => life * (-rng.float().ln()).pow(1.0 / shape))
+    ended = lives.filter(hours => hours < run_hours)
+    for hours in ended { log += failures(oven, [hours]) }
+    if ended.size < unit_count { log += survivors(oven, run_hours, unit_count - ended.size) }
+  }
+
+  log
+}
+
+test "the fit is the plain likelihood's peak, and its errors match that peak's width" (seed: u32) {
+  var rng = random.new(seed)
+  log = simulated_log(edit rng, 0.8 + rng.float() * 0.4, 0.5 + rng.float() * 2.0, 60, 2000.0)
+  fitted = fit(log)
+
+  // The likelihood on a grid around the fit, whose spacing is a hundredth of a standard error.
+  grid = arrays.map([-0.01, 0.0, 0.01], a => arrays.map([-0.01, 0.0, 0.01], b => {
+    plain_log_likelihood(
+      log,
+      fitted.energy + a * fitted.energy_error,
+      fitted.shape + b * fitted.shape_error,
+    )
+  }))
+
+  expect (grid[2][1] - grid[0][1]).abs() / 0.02 < 1e-4
+  expect (grid[1][2] - grid[1][0]).abs() / 0.02 < 1e-4
+
+  // In units of standard errors, both variances should be 1.
+  by_energy = (2.0 * grid[1][1] - grid[2][1] - grid[0][1]) / 1e-4
+  by_shape = (2.0 * grid[1][1] - grid[1][2] - grid[1][0]) / 1e-4
+  mixed = (grid[2][0] + grid[0][2] - grid[2][2] - grid[0][0]) / 4e-4
+  determinant = by_energy * by_shape - mixed * mixed
+  expect by_energy > 0.0
+  expect (by_shape / determinant - 1.0).abs() < 1e-3
+  expect (by_energy / determinant - 1.0).abs() < 1e-3
+}
+
+test "about 95% of intervals hold the true energy, for early failures" {
+  var rng = random.new(1), hits = 0
+  for _ in 0..1000 {
+    fitted = fit(simulated_log(edit rng, 0.7, 0.5, 200, 168.0))
+    if (fitted.energy - 0.7).abs() <= 1.96 * fitted.energy_error { hits += 1 }
+  }
+
+  expect 930 <= hits <= 970
+}
+
+// Two different lives in one oven and a failure in another are enough for a peak to exist.
+test "a log that has a peak settles, however lopsided it is" (seed: u32) {
+  var rng = random.new(seed)
+  shortest = 10.0.pow(rng.float() * 6.0 - 3.0)
+  var log = failures(125.0, [shortest, shortest * (1.01 + rng.float() * 100.0)])
+  for oven in [85.0 + rng.float() * 39.0, 126.0 + rng.float() * 100.0] {
+    log += failures(oven, [10.0.pow(rng.float() * 8.0 - 3.0)])
+    log += survivors(oven, 10.0.pow(rng.float() * 8.0 - 3.0), 10.pow(rng.below(10)))
+  }
+
+  _ = fit(log) catch :not_positive { return }
 }

@@ -2,9 +2,10 @@
 import cli
 import io
 import ./failure_log { FailureLog }
+import ./fit
 import ./report
 
-// Reads a log of burn-in failures.
+// Fits an activation energy to a log of burn-in failures.
 data Options {
   log: cli.FileOrDash?,  // lines of "°C, hours, units still running" (default: standard input)
 }
@@ -15,6 +16,7 @@ table Outcome    | exit_code: u8 {
   done           | 0
   lines_rejected | 1
   io_failed      | 2
+  fit_refused    | 3
 }
 
 fn read_log(file: cli.FileOrDash?) -> FailureLog {
@@ -29,6 +31,14 @@ fn run(options: Options) -> Outcome {
   log = read_log(options.log)
   for rejection in log.rejections { complain(report.describe_rejection(rejection)) }
   io.write_stdout(report.describe_log(log))
+
+  fitted = fit.fit(log.observations()) catch refusal {
+    complain(refusal.message)
+    return :fit_refused
+  }
+
+  io.write_stdout(report.describe_fit(fitted))
+  if report.warning(fitted) is some(warning) { complain(warning) }
   if log.rejections.is_empty() { :done } else { :lines_rejected }
 }
 

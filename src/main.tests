@@ -1,19 +1,66 @@
 // These tests run the real main on a simulated machine.
 import server/scenarios { CommandResult, run_command }
 
+const boards: Str = embed "../samples/boards.csv"
+
+// These figures, like the oven times below, were worked out by a separate program.
+const boards_fit = """
+  Lines: 22 used, 0 rejected
+  Units: 20 failed, 580 still running
+
+  Activation energy: 0.9834 eV (standard error 0.4301, 95% interval 0.1404 to 1.8263)
+  Weibull shape: 0.4741 (standard error 0.1053)
+
+  """
+
 fn with_tool(scene: fn()) {
-  scenarios.run(main, autostart: false, files: [("log.csv", "125,10,0\n150,4,7\n")], scene)
+  scenarios.run(main, autostart: false, files: [("boards.csv", boards)], scene)
 }
 
 test "the log comes from a file or from standard input" with scenarios {
   with_tool(() => {
-    expected = CommandResult {
-      stdout: "Lines: 2 used, 0 rejected\nUnits: 2 failed, 7 still running\n",
-    }
+    expected = CommandResult { stdout: boards_fit }
+    expect run_command("boards.csv") == expected
+    expect run_command("", input: boards.trim_end()) == expected
+    expect run_command("-", input: "\u{feff}" + boards.replace("\n", "\r\n")) == expected
+  })
+}
 
-    expect run_command("log.csv") == expected
-    expect run_command("", input: "125,10,0\n150,4,7") == expected
-    expect run_command("-", input: "\u{feff}125,10,0\r\n150,4,7\r\n") == expected
+test "rejected lines are listed, and leave the fit as it was" with scenarios {
+  with_tool(() => {
+    expect run_command("", input: "oven,hours,running\n{boards}150,3,-1\n") == CommandResult {
+      exit_code: 1,
+      stdout: boards_fit.replace("0 rejected", "2 rejected"),
+      stderr: "burnin: line 1 rejected: {failure_log.Problem.bad_temperature.message}\n"
+        + "burnin: line 24 rejected: {failure_log.Problem.bad_count.message}\n",
+    }
+  })
+}
+
+fn expect_refusal(log: Str, refusal: fit.Refusal) {
+  count = log.lines().size
+  expect run_command("", input: log) == CommandResult {
+    exit_code: 3,
+    stdout: "Lines: {count} used, 0 rejected\nUnits: {count} failed, 0 still running\n",
+    stderr: "burnin: {refusal.message}\n",
+  }
+}
+
+test "a fit that's refused isn't printed" with scenarios {
+  with_tool(() => {
+    expect_refusal("", :no_failures)
+    expect_refusal("100,5,0\n100,9,0\n", :one_temperature)
+    expect_refusal("100,50,0\n150,5,0\n", :unsettled)
+    expect_refusal("100,1,0\n100,7,0\n150,10,0\n150,70,0\n", :not_positive)
+  })
+}
+
+test "a fit that can't be told from zero comes with a warning" with scenarios {
+  with_tool(() => {
+    run = run_command("", input: "100,10,0\n100,70,0\n150,9,0\n150,60,0\n")
+    expect run.exit_code == 0
+    expect run.stdout.contains("95% interval -0.3863 to 0.4680")
+    expect run.stderr.starts_with("burnin: warning: the 95% interval reaches zero")
   })
 }
 

@@ -1,5 +1,9 @@
 // Words the results.
 import ./failure_log { FailureLog, Rejection }
+import ./fit { Fit }
+
+// The number of standard errors on each side of a 95% interval.
+const errors_for_95_percent = 1.959964
 
 pub fn describe_rejection(rejection: Rejection) -> Text {
   "line {rejection.line_number} rejected: {rejection.problem.message}"
@@ -10,4 +14,23 @@ pub fn describe_log(log: FailureLog) -> Text {
   still_running = log.entries.sum(entry => i128(entry.observation.still_running))
   "Lines: {log.entries.size} used, {log.rejections.size} rejected\n"
     + "Units: {failures} failed, {still_running} still running\n"
+}
+
+pub fn describe_fit(fitted: Fit) -> Text {
+  (low, high) = energy_interval(fitted)
+  "\nActivation energy: {fitted.energy.to_fixed(4)} eV"
+    + " (standard error {fitted.energy_error.to_fixed(4)},"
+    + " 95% interval {low.to_fixed(4)} to {high.to_fixed(4)})\n"
+    + "Weibull shape: {fitted.shape.to_fixed(4)} (standard error {fitted.shape_error.to_fixed(4)})\n"
+}
+
+pub fn warning(fitted: Fit) -> Str? {
+  (low, _) = energy_interval(fitted)
+  if low > 0.0 { return none }
+  "warning: the 95% interval reaches zero, so this log doesn't show that heat speeds up failures"
+}
+
+fn energy_interval(fitted: Fit) -> (F64, F64) {
+  margin = errors_for_95_percent * fitted.energy_error
+  (fitted.energy - margin, fitted.energy + margin)
 }

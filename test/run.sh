@@ -18,10 +18,14 @@ expect_text() {
   grep -qF -- "$2" "$1" || { echo "expected '$2' in $1, but got: $(cat "$1")"; exit 1; }
 }
 
-printf '125,10,0\nnonsense\n' > log.csv
+printf '100,10,0\nnonsense\n100,70,0\n150,1,0\n150,7,0\n' > log.csv
 expect_exit 1 "$PROGRAM" log.csv
-expect_text out 'Lines: 1 used, 1 rejected'
+expect_text out 'Lines: 4 used, 1 rejected'
+expect_text out 'Activation energy: 0.6266 eV'
 expect_text err 'line 2 rejected'
+
+expect_exit 3 "$PROGRAM" < /dev/null
+expect_text err 'no failures'
 
 expect_exit 2 "$PROGRAM" missing
 expect_text err 'no such file or folder'

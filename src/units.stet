@@ -10,7 +10,18 @@ const boltzmann_ev_per_kelvin = 8.617333262e-5
 
 // Returns 1/kT. By the Arrhenius law, life is proportional to exp(energy * coldness).
 pub fn coldness(temperature: Celsius) -> F64 {
+  claim 0.0 <= result <= 1e20
+
   1.0 / (temperature + 273.15) / boltzmann_ev_per_kelvin
+}
+
+pub proof fn hotter_is_never_colder(cooler: Celsius, hotter: Celsius) {
+  require cooler <= hotter
+
+  claim coldness(hotter) <= coldness(cooler)
+
+  prove 1e-14 <= cooler + 273.15 <= hotter + 273.15
+  prove 1.0 / (hotter + 273.15) <= 1.0 / (cooler + 273.15)
 }
 
 expect coldness(26.85).is_near(1.0 / 0.025852, 1e-4)  // At 300 K, kT is 25.852 meV.

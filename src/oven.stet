@@ -1,0 +1,133 @@
+// Converts a required field life to minutes in an oven.
+import ./growth
+import ./units { Celsius, Energy, Hours, coldness }
+
+pub data Requirement { field_hours: Hours, use_temperature: Celsius }
+
+// Past this, a float can't tell one minute from the next.
+pub const max_minutes = 1 << 53
+
+// Returns how many field hours one hour in the oven is worth.
+pub fn acceleration(energy: Energy, use_temperature: Celsius, oven: Celsius) -> F64 {
+  claim result >= 0.0
+
+  growth.exp(energy * (coldness(use_temperature) - coldness(oven)))
+}
+
+// Dividing last keeps a tie exact: at a factor of 1, 498 minutes come to the same float as 8.3.
+fn equivalent_hours(minutes: Int, factor: F64) -> F64 { F64(minutes) * factor / 60.0 }
+
+spec fn covers(minutes: Int, energy: Energy, need: Requirement, oven: Celsius) -> Bool {
+  F64(minutes) * acceleration(energy, need.use_temperature, oven) / 60.0 >= need.field_hours
+}
+
+// Returns the fewest minutes that cover the requirement, or none if `max_minutes` aren't enough.
+pub fn minutes_needed(energy: Energy, need: Requirement, oven: Celsius) -> Int? {
+  claim if result is some(minutes) {
+    1 <= minutes <= max_minutes
+      and covers(minutes, energy, need, oven)
+      and every fewer in 0..minutes { not covers(fewer, energy, need, oven) }
+  }
+
+  claim if result is none {
+    every minutes in 0..=max_minutes { not covers(minutes, energy, need, oven) }
+  }
+
+  factor = acceleration(energy, need.use_temperature, oven)
+  if equivalent_hours(max_minutes, factor) < need.field_hours { return none }
+
+  // This searches, since rounding up a quotient can be a minute out: 8.3 * 60 is just over 498.
+  var too_few = 0, enough = max_minutes
+  while enough - too_few > 1 {
+    invariant 0 <= too_few < enough <= max_minutes
+    invariant covers(enough, energy, need, oven) and not covers(too_few, energy, need, oven)
+
+    middle = (too_few + enough) / 2
+    if equivalent_hours(middle, factor) >= need.field_hours {
+      enough = middle
+    } else {
+      too_few = middle
+    }
+  }
+
+  prove every fewer in 0..enough { not covers(fewer, energy, need, oven) } by {
+    longer_still_covers(fewer, too_few, energy, need, oven)
+  }
+
+  enough
+}
+
+proof fn longer_still_covers(
+  shorter: Int,
+  longer: Int,
+  energy: Energy,
+  need: Requirement,
+  oven: Celsius,
+) {
+  require 0 <= shorter <= longer <= max_minutes
+
+  claim if covers(shorter, energy, need, oven) { covers(longer, energy, need, oven) }
+
+  factor = acceleration(energy, need.use_temperature, oven)
+  prove F64(shorter) <= F64(longer)
+  prove if F64(shorter) * factor > 0.0 { F64(shorter) * factor <= F64(longer) * factor }
+}
+
+pub proof fn hotter_is_never_longer(
+  energy: Energy,
+  need: Requirement,
+  cooler: Celsius,
+  hotter: Celsius,
+) {
+  require cooler <= hotter
+
+  claim if minutes_needed(energy, need, cooler) is some(longer) {
+    minutes_needed(energy, need, hotter) is some(shorter) and shorter <= longer
+  }
+
+  if minutes_needed(energy, need, cooler) is some(minutes) {
+    hotter_still_covers(minutes, energy, need, cooler, hotter)
+  }
+}
+
+proof fn hotter_still_covers(
+  minutes: Int,
+  energy: Energy,
+  need: Requirement,
+  cooler: Celsius,
+  hotter: Celsius,
+) {
+  require 1 <= minutes <= max_minutes, cooler <= hotter, covers(minutes, energy, need, cooler)
+
+  claim covers(minutes, energy, need, hotter)
+
+  hotter_is_never_slower(energy, need.use_temperature, cooler, hotter)
+  slower = acceleration(energy, need.use_temperature, cooler)
+  faster = acceleration(energy, need.use_temperature, hotter)
+  prove F64(minutes) * slower <= F64(minutes) * faster
+}
+
+// An oven that's no hotter than the field never gets credit for more hours than it ran.
+pub proof fn no_credit_without_heat(energy: Energy, need: Requirement, oven: Celsius) {
+  require oven <= need.use_temperature
+
+  claim if minutes_needed(energy, need, oven) is some(minutes) {
+    F64(minutes) / 60.0 >= need.field_hours
+  }
+
+  hotter_is_never_slower(energy, need.use_temperature, oven, need.use_temperature)
+  prove acceleration(energy, need.use_temperature, need.use_temperature) == 1.0
+}
+
+proof fn hotter_is_never_slower(energy: Energy, field: Celsius, cooler: Celsius, hotter: Celsius) {
+  require cooler <= hotter
+
+  claim acceleration(energy, field, cooler) <= acceleration(energy, field, hotter)
+
+  units.hotter_is_never_colder(cooler, hotter)
+  prove coldness(field) - coldness(cooler) <= coldness(field) - coldness(hotter)
+  growth.exp_never_falls(
+    energy * (coldness(field) - coldness(cooler)),
+    energy * (coldness(field) - coldness(hotter)),
+  )
+}

@@ -1,0 +1,29 @@
+fn at_55(field_hours: Hours) -> Requirement { Requirement { field_hours, use_temperature: 55.0 } }
+
+// The handbook example: at 0.7 eV, an hour at 125 °C is worth about 78 at 55 °C.
+expect (acceleration(0.7, 55.0, 125.0) - 77.65).abs() < 0.01
+expect minutes_needed(0.7, at_55(8760.0), 125.0) == 6770
+
+expect minutes_needed(0.7, at_55(1e-300), 125.0) == 1
+expect minutes_needed(1e300, at_55(8760.0), 125.0) == 1
+expect minutes_needed(0.7, at_55(1e300), 125.0) is none
+expect minutes_needed(0.7, at_55(1.0), -273.0) is none
+
+test "at the use temperature, a whole number of minutes isn't rounded up any further" {
+  for tenths in 1..=10_000 {
+    hours = F64(tenths) / 10.0
+    expect minutes_needed(0.7, at_55(hours), 55.0) == tenths * 6
+    expect minutes_needed(0.7, at_55(hours + 1e-9), 55.0) == tenths * 6 + 1
+  }
+}
+
+test "the time is the textbook formula's, rounded up" (energy_step: u8, hours: u16, degrees: u8) {
+  energy = 0.005 * (F64(energy_step) + 1.0)
+  field_hours = F64(hours) + 0.5
+  oven = 20.0 + F64(degrees)
+  slowdown = (energy / 8.617333262e-5 * (1.0 / (oven + 273.15) - 1.0 / 328.15)).exp()
+  exact = field_hours * 60.0 * slowdown
+  minutes = minutes_needed(energy, at_55(field_hours), oven) else panic("that's under the limit")
+  expect F64(minutes - 1) < exact * (1.0 + 1e-12)
+  expect F64(minutes) >= exact * (1.0 - 1e-12)
+}

@@ -3,20 +3,40 @@ import cli
 import io
 import ./failure_log { FailureLog }
 import ./fit
+import ./oven { Requirement }
 import ./report
+import ./units { Celsius, Hours }
 
-// Fits an activation energy to a log of burn-in failures.
+// Fits an activation energy to a log of burn-in failures, and says how many minutes each oven must
+// run to cover a field life.
 data Options {
-  log: cli.FileOrDash?,  // lines of "°C, hours, units still running" (default: standard input)
+  // lines of "°C, hours, units still running", each a failure
+  // unless it ends in ", no failure" (default: standard input)
+  log: cli.FileOrDash?,
+  field_hours: Hours?,   // the field life to cover
+  use_temp: Celsius?,    // the temperature in the field
+  ovens: List<Celsius>,  // an oven setting to time (default: those in the log)
+}
+  where (field_hours is none) == (use_temp is none), "--field-hours and --use-temp go together",
+    ovens.is_empty() or use_temp is not none, "--oven needs --field-hours and --use-temp"
+
+Options is cli.Cli {
+  log as "LOG",
+  field_hours as "--field-hours HOURS",
+  use_temp as "--use-temp CELSIUS",
+  ovens as "--oven CELSIUS"
 }
 
-Options is cli.Cli { log as "LOG" }
+fn Options.requirement(self) -> Requirement? {
+  Requirement { field_hours: try @field_hours, use_temperature: try @use_temp }
+}
 
 table Outcome    | exit_code: u8 {
   done           | 0
   lines_rejected | 1
   io_failed      | 2
   fit_refused    | 3
+  oven_too_slow  | 4
 }
 
 fn read_log(file: cli.FileOrDash?) -> FailureLog {
@@ -32,13 +52,32 @@ fn run(options: Options) -> Outcome {
   for rejection in log.rejections { complain(report.describe_rejection(rejection)) }
   io.write_stdout(report.describe_log(log))
 
-  fitted = fit.fit(log.observations()) catch refusal {
+  observations = log.observations()
+  fitted = fit.fit(observations) catch refusal {
     complain(refusal.message)
     return :fit_refused
   }
 
   io.write_stdout(report.describe_fit(fitted))
   if report.warning(fitted) is some(warning) { complain(warning) }
+
+  if options.requirement() is some(need) {
+    ovens = if options.ovens.is_empty() {
+      observations.map(each => each.oven)
+    } else {
+      options.ovens
+    }
+
+    runs = oven.schedule(fitted.energy, need, ovens)
+    io.write_stdout(report.describe_schedule(need, runs))
+    if runs.any(run => run.minutes is none) {
+      complain(
+        "an oven would need more than {oven.max_minutes} minutes, which is too many to count"
+      )
+      return :oven_too_slow
+    }
+  }
+
   if log.rejections.is_empty() { :done } else { :lines_rejected }
 }
 

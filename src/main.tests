@@ -26,6 +26,54 @@ test "the log comes from a file or from standard input" with scenarios {
   })
 }
 
+const one_year = "--field-hours 8760 --use-temp 55"
+
+test "the log's own ovens are timed, unless others are named" with scenarios {
+  with_tool(() => {
+    heading = "{boards_fit}\nTo cover 8760 field hours at 55 °C:\nOven °C  Acceleration  Minutes\n"
+    expect run_command("boards.csv {one_year}") == CommandResult {
+      stdout: heading
+        + "    105         99.29     5294\n"
+        + "    125        452.13     1163\n"
+        + "    150       2458.49      214\n",
+    }
+
+    expect run_command("boards.csv {one_year} --oven 140 --oven 55 --oven 140.0") == CommandResult {
+      stdout: heading + "     55          1.00   525600\n" + "    140       1279.93      411\n",
+    }
+  })
+}
+
+test "an oven that would never finish gets no time, and the others still do" with scenarios {
+  with_tool(() => {
+    run = run_command("boards.csv {one_year} --oven -200 --oven 140")
+    expect run.exit_code == 4
+    expect run.stdout.ends_with(
+      "   -200          0.00  too many\n    140       1279.93       411\n"
+    )
+    expect run.stderr.contains("too many to count")
+  })
+}
+
+fn expect_usage_error(arguments: Str, message: Str) {
+  run = run_command("boards.csv {arguments}")
+  expect run.exit_code == 2 and run.stdout == ""
+  expect run.stderr.contains(message)
+}
+
+test "a requirement that's incomplete or impossible is an error" with scenarios {
+  with_tool(() => {
+    expect_usage_error("--field-hours 10", "go together")
+    expect_usage_error("--use-temp 55", "go together")
+    expect_usage_error("--oven 125", "--oven needs")
+    expect_usage_error("--field-hours 0 --use-temp 55", "above zero")
+    expect_usage_error("--field-hours nan --use-temp 55", "--field-hours")
+    expect_usage_error("--field-hours inf --use-temp 55", "--field-hours")
+    expect_usage_error("--field-hours 10 --use-temp -273.15", "above absolute zero")
+    expect_usage_error("{one_year} --oven -300", "above absolute zero")
+  })
+}
+
 test "rejected lines are listed, and leave the fit as it was" with scenarios {
   with_tool(() => {
     expect run_command("", input: "oven,hours,running\n{boards}150,3,-1\n") == CommandResult {
@@ -39,14 +87,14 @@ test "rejected lines are listed, and leave the fit as it was" with scenarios {
 
 fn expect_refusal(log: Str, refusal: fit.Refusal) {
   count = log.lines().size
-  expect run_command("", input: log) == CommandResult {
+  expect run_command(one_year, input: log) == CommandResult {
     exit_code: 3,
     stdout: "Lines: {count} used, 0 rejected\nUnits: {count} failed, 0 still running\n",
     stderr: "burnin: {refusal.message}\n",
   }
 }
 
-test "a fit that's refused isn't printed" with scenarios {
+test "a refused fit isn't printed, and gives no oven times" with scenarios {
   with_tool(() => {
     expect_refusal("", :no_failures)
     expect_refusal("100,5,0\n100,9,0\n", :one_temperature)

@@ -7,6 +7,21 @@ pub data Requirement { field_hours: Hours, use_temperature: Celsius }
 // Past this, a float can't tell one minute from the next.
 pub const max_minutes = 1 << 53
 
+pub data Run { oven: Celsius, acceleration: F64, minutes: Int? }
+
+// Returns a run for each different oven, coolest first.
+pub fn schedule(energy: Energy, need: Requirement, ovens: [Celsius]) -> List<Run> {
+  claim every run in result { run.minutes == minutes_needed(energy, need, run.oven) }
+
+  var settings = ovens.sorted_by(oven => oven)
+  settings.dedup()
+  settings.map(oven => Run {
+    oven,
+    acceleration: acceleration(energy, need.use_temperature, oven),
+    minutes: minutes_needed(energy, need, oven),
+  })
+}
+
 // Returns how many field hours one hour in the oven is worth.
 pub fn acceleration(energy: Energy, use_temperature: Celsius, oven: Celsius) -> F64 {
   claim result >= 0.0

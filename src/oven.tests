@@ -27,3 +27,9 @@ test "the time is the textbook formula's, rounded up" (energy_step: u8, hours: u
   expect F64(minutes - 1) < exact * (1.0 + 1e-12)
   expect F64(minutes) >= exact * (1.0 - 1e-12)
 }
+
+test "a schedule has each oven once, coolest first" {
+  runs = schedule(0.7, at_55(8760.0), [125.0, 55.0, 125.0, -273.0])
+  expect runs.map(run => (run.oven, run.minutes))
+    == [(-273.0, none), (55.0, 525_600), (125.0, 6770)]
+}

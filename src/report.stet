@@ -1,6 +1,8 @@
 // Words the results.
+import unicode
 import ./failure_log { FailureLog, Rejection }
 import ./fit { Fit }
+import ./oven { Requirement, Run }
 
 // The number of standard errors on each side of a 95% interval.
 const errors_for_95_percent = 1.959964
@@ -33,4 +35,15 @@ pub fn warning(fitted: Fit) -> Str? {
 fn energy_interval(fitted: Fit) -> (F64, F64) {
   margin = errors_for_95_percent * fitted.energy_error
   (fitted.energy - margin, fitted.energy + margin)
+}
+
+pub fn describe_schedule(need: Requirement, runs: [Run]) -> Text {
+  var rows: List<List<Text>> = [["Oven °C", "Acceleration", "Minutes"]]
+  for run in runs {
+    minutes = if run.minutes is some(count) { "{count}" } else { "too many" }
+    rows.push(["{run.oven}", run.acceleration.to_fixed(2), minutes])
+  }
+
+  "\nTo cover {need.field_hours} field hours at {need.use_temperature} °C:\n"
+    + unicode.format_table(rows, [:right, :right, :right])
 }

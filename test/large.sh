@@ -1,0 +1,20 @@
+#!/bin/sh
+# Runs a million-line log through the built program, $PROGRAM, and checks that the fit recovers the
+# energy and the shape that made it.
+set -eu
+
+# The lives in each oven are evenly spaced quantiles of the model, at 0.7 eV and a shape of 0.5.
+awk 'BEGIN {
+  count = 250000
+  for (oven = 90; oven <= 150; oven += 20) {
+    life = 1000 * exp(0.7 / 8.617333262e-5 * (1 / (oven + 273.15) - 1 / 398.15))
+    for (i = 0; i < count; i++) printf "%d,%.9g,0\n", oven, life * log((i + 0.5) / count) ^ 2
+  }
+}' > log.csv
+
+"$PROGRAM" log.csv --field-hours 8760 --use-temp 55 --oven 125 > out
+cat out
+grep -q '^Lines: 1000000 used, 0 rejected' out
+grep -q '^Activation energy: 0.7000 eV' out
+grep -q '^Weibull shape: 0.5000' out
+grep -q '^ *125  *77.65  *6770$' out

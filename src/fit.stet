@@ -33,7 +33,7 @@ pub fn fit(observations: [Observation]) -> Fit {
   shape = model.shape(parameters)
   if energy.v < least_positive_energy { fail Refusal.not_positive }
   Fit {
-    energy: Energy.of(energy.v) else fail Refusal.unsettled,
+    energy: Energy.of(energy.v) else panic("the energy at a peak is finite"),
     energy_error: standard_error(peak, energy.d),
     shape: shape.v,
     shape_error: standard_error(peak, shape.d),

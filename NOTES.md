@@ -18,3 +18,17 @@
 3. Every line of my log is either used or reported as rejected with its number, and never both.
 4. I'm never given a fit or an oven time from an activation energy that isn't positive.
 5. A fit that's printed is the peak of the likelihood. If it doesn't settle, I'm told so instead.
+
+## Other rules
+- An energy below 0.00005 eV, which would print as 0.0000, is refused as not positive.
+- Failures at only one temperature are refused, even if other ovens have survivors.
+- A fit that hasn't settled after 100 Newton steps is reported as not settling.
+- If the energy is positive but its 95% interval reaches zero, the results are printed with a
+  warning, and the exit code doesn't change.
+- Oven times use the energy and the acceleration before they're rounded for printing.
+- Hours must be above zero, so a unit that's dead on arrival is a rejected line. Temperatures must
+  be above absolute zero. A `no failure` line with no units is rejected.
+- An oven that's cooler than the field is allowed, and gets a time longer than the field life.
+- Ovens are listed coolest first, and each only once.
+- The counts of lines and units are printed even when there's no fit.
+- If several exit codes apply, 3 or 4 is given and not 1.

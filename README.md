@@ -1,3 +1,69 @@
 # burnin
 
-Reads a log of burn-in failures, and lists the lines that it rejects.
+Fits an activation energy to a log of burn-in failures, and says how many whole minutes each oven
+must run to cover a required field life.
+
+Build it with `stet build`, which writes tmp/main. Then:
+
+    $ tmp/main samples/boards.csv --field-hours 8760 --use-temp 55
+    Lines: 22 used, 0 rejected
+    Units: 20 failed, 580 still running
+
+    Activation energy: 0.9834 eV (standard error 0.4301, 95% interval 0.1404 to 1.8263)
+    Weibull shape: 0.4741 (standard error 0.1053)
+
+    To cover 8760 field hours at 55 °C:
+    Oven °C  Acceleration  Minutes
+        105         99.29     5294
+        125        452.13     1163
+        150       2458.49      214
+
+It times the ovens in the log, unless you name others, as in `--oven 135 --oven 140`. Without
+`--field-hours` and `--use-temp`, it prints only the fit. Without a file, it reads standard input.
+
+## The log
+Each line has the oven's temperature in °C, the hours on test, and the units still running at the
+end. It stands for one failure, unless it says otherwise.
+
+| Line | Meaning |
+|-|-|
+| `125, 47.5, 0` | A unit failed after 47.5 hours, and the run went on. |
+| `150, 112, 189` | A unit failed after 112 hours, and the run ended there with 189 still running. |
+| `125, 168, 194, no failure` | The run was stopped after 168 hours, with 194 still running. |
+
+Count each surviving unit once, on the line where its run ends. Any other line, even a heading or a
+blank, is listed on standard error with its number, and the rest are still fitted.
+
+## The model
+Lives are Weibull, with one shape for all ovens and a scale that follows the Arrhenius law. Newton's
+method maximizes the likelihood, and the standard errors come from its curvature at the peak, so
+they're rough when there are few failures. The oven times use the best estimate of the energy, with
+no margin for its uncertainty.
+
+## Exit codes
+| Code | Meaning |
+|-|-|
+| 0 | Every line was used, and the results were printed. |
+| 1 | The results were printed, but some lines were rejected. |
+| 2 | The command line is wrong, or the log couldn't be read, or the output couldn't be written. |
+| 3 | There's no fit: it didn't settle, its energy isn't positive, or the log doesn't have failures at two temperatures. |
+| 4 | An oven would need more than 2^53 minutes, so it has no time. |
+
+## How far to trust it
+**Proved,** in floating-point arithmetic as the program does it:
+- Each oven time is the smallest whole number of minutes that covers the field hours, at the
+  acceleration factor that was computed. A time is left out only if 2^53 minutes aren't enough.
+- For the same energy and requirement, a hotter oven never gets a longer time than a cooler one.
+- An oven that's no hotter than the field never gets less time than the field life itself.
+- Each line that's read is recorded once, as used or as rejected, and never as both.
+
+**Checked on every run:** a fit is only given if its energy is positive, the likelihood curves down
+in every direction there, and one more Newton step would barely move it.
+
+**Only tested:**
+- That the acceleration factor matches the Arrhenius formula.
+- The likelihood, the fit and its errors, against a textbook data set, a plain version of the model
+  and simulated ovens, and that a log with a peak does settle.
+- Reading the lines and the options, choosing which ovens to list, and printing the results and the
+  rejected lines.
+- A log of a million lines, which takes about a second, or five if the fit doesn't settle.

@@ -1,4 +1,3 @@
-import arrays
 import random
 import ./failure_log { Count }
 import ./units { Celsius, Hours }
@@ -119,7 +118,8 @@ test "the fit is the plain likelihood's peak, and its errors match that peak's w
   fitted = fit(log)
 
   // The likelihood on a grid around the fit, whose spacing is a hundredth of a standard error.
-  grid = arrays.map([-0.01, 0.0, 0.01], a => arrays.map([-0.01, 0.0, 0.01], b => {
+  offsets = [-0.01, 0.0, 0.01]
+  grid = offsets.map(a => offsets.map(b => {
     plain_log_likelihood(
       log,
       fitted.energy + a * fitted.energy_error,

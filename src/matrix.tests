@@ -1,10 +1,11 @@
-import arrays
+fn to_vector(numbers: [i8; 3]) -> Vector { [F64(numbers[0]), F64(numbers[1]), F64(numbers[2])] }
 
 test "a solution satisfies its equations" (seed: [[i8; 3]; 3], wanted: [i8; 3]) {
   // A matrix times its transpose, plus the identity, is positive definite.
-  rows = arrays.map(seed, row => arrays.map(row, n => F64(n)))
-  system = add_to_diagonal(arrays.map(rows, a => arrays.map(rows, b => dot(a, b))), 1.0)
-  right = arrays.map(wanted, n => F64(n))
+  rows = seed.map(row => to_vector(row))
+  products = rows.map(row => [dot(row, rows[0]), dot(row, rows[1]), dot(row, rows[2])])
+  system = add_to_diagonal([products[0], products[1], products[2]], 1.0)
+  right = to_vector(wanted)
   x = solve(system, right) else panic("the matrix is positive definite")
   for i in 0..size { expect (dot(system[i], x) - right[i]).abs() < 1e-7 }
 }

@@ -1,5 +1,4 @@
 // Finds the peak of a concave function of three numbers by Newton's method.
-import arrays
 import extra/dual { Dual }
 import ./matrix { Matrix, Vector }
 
@@ -56,6 +55,10 @@ fn climb(from: Point, f: fn([Curved; 3]) -> Curved) -> Point? {
 
 fn evaluate(at: Vector, f: fn([Curved; 3]) -> Curved) -> Point {
   y = f(Dual.variables(Dual.variables(at)))
-  curvature = arrays.map(y.d, slope => arrays.map(slope.d, second => -second))
+  var curvature: Matrix = [[0.0; 3]; 3]
+  for row in 0..matrix.size {
+    for column in 0..matrix.size { curvature[row][column] = -y.d[row].d[column] }
+  }
+
   Point { at, value: y.real(), slopes: y.v.d, curvature }
 }

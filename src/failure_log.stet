@@ -59,10 +59,25 @@ pub type FailureLog {
       == if 1 <= number <= @line_count { 1 } else { 0 }
   }
 
-pub fn FailureLog.new() -> FailureLog { FailureLog {} }
+pub fn FailureLog.new() -> FailureLog {
+  claim result.line_count == 0
+
+  FailureLog {}
+}
 
 pub fn FailureLog.add_line(edit self, line: [u8]) {
   claim @line_count == old @line_count + 1
+
+  // The line is recorded as it was read, under its own number, and earlier lines are left alone.
+  claim match read_line(line) {
+    :used(observation) => identical(
+      @entries,
+      old @entries + [Entry { line_number: @line_count, observation }],
+    ) and @rejections == old @rejections
+    :rejected(problem) => @rejections
+        == old @rejections + [Rejection { line_number: @line_count, problem }]
+      and identical(@entries, old @entries)
+  }
 
   @line_count += 1
   match read_line(line) {
@@ -72,5 +87,9 @@ pub fn FailureLog.add_line(edit self, line: [u8]) {
 }
 
 pub fn FailureLog.observations(self) -> List<Observation> {
+  // Every used line is there, even one that repeats another.
+  claim result.size == @entries.size
+  claim every i, entry in @entries { identical(result[i], entry.observation) }
+
   @entries.map(entry => entry.observation)
 }

@@ -32,3 +32,9 @@ test "a damaged line doesn't disturb its neighbors" (position: u8, new_byte: u8?
   expect log.rejections.last() == Rejection { line_number: 3, problem: :blank }
   expect log.entries.size + log.rejections.size == 3
 }
+
+test "a line that repeats another is an observation of its own" {
+  var log = FailureLog.new()
+  for line in ["125,10,0", "125,10,0", "", "150,10,0", "125,10,0"] { log.add_line(line) }
+  expect log.observations().map(each => each.oven) == [125.0, 125.0, 150.0, 125.0]
+}

@@ -65,12 +65,26 @@ fn Axis.scale(self, value: F64) -> F64 { (value - @center) / @span }
 // An observation on the model's axes.
 type Sample { coldness: F64, log_hours: F64, failures: F64, units: F64 }
 
+spec fn stands_for(sample: Sample, seen: Observation, cold_axis: Axis, time_axis: Axis) -> Bool {
+  identical(sample.coldness, cold_axis.scale(units.coldness(seen.oven)))
+    and identical(sample.log_hours, time_axis.scale(seen.hours.ln()))
+    and sample.failures == (if seen.has_failure { 1.0 } else { 0.0 })
+    and identical(sample.units, sample.failures + F64(seen.still_running))
+}
+
 // The parameters are [time_slope, cold_slope, offset], and the log of a unit's cumulative hazard is
 // `time_slope * log_hours - cold_slope * coldness + offset`. In those terms the log-likelihood is
 // concave, so a peak that Newton's method finds is the only one.
 type Model { samples: List<Sample>, cold_axis: Axis, time_axis: Axis }
 
 fn Model.new(observations: [Observation]) -> Model {
+  // Every observation is in the model once, with its own temperature, hours and units.
+  claim if succeeds {
+    result.samples.size == observations.size and every i, seen in observations {
+      stands_for(result.samples[i], seen, result.cold_axis, result.time_axis)
+    }
+  }
+
   failed = observations.filter(each => each.has_failure)
   first = failed.first() else fail Refusal.no_failures
   if failed.all(each => units.coldness(each.oven) == units.coldness(first.oven)) {

@@ -145,3 +145,15 @@ test "each line is counted in the totals or listed by its number" (lines: List<L
         + "{lines.sum(line => line.running)} still running\n"
   })
 }
+
+// Twice the evidence moves no estimate, and divides each standard error by the square root of 2.
+test "every line reaches the fit, even if it repeats another" with scenarios {
+  doubled = each(boards + boards, boards.lines().map(line => "{line}\n{line}\n").join(""))
+  with_tool(() => {
+    expect run_command("", input: doubled) == CommandResult {
+      stdout: "Lines: 44 used, 0 rejected\nUnits: 40 failed, 1160 still running\n\n"
+        + "Activation energy: 0.9834 eV (standard error 0.3041, 95% interval 0.3873 to 1.5794)\n"
+        + "Weibull shape: 0.4741 (standard error 0.0745)\n",
+    }
+  })
+}

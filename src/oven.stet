@@ -11,7 +11,22 @@ pub data Run { oven: Celsius, acceleration: F64, minutes: Int? }
 
 // Returns a run for each different oven, coolest first.
 pub fn schedule(energy: Energy, need: Requirement, ovens: [Celsius]) -> List<Run> {
-  claim every run in result { run.minutes == minutes_needed(energy, need, run.oven) }
+  // No oven is left out, made up, repeated or out of order.
+  claim every oven in ovens {
+    any run in result { run.oven == oven }
+  }
+
+  claim every run in result {
+    any oven in ovens { run.oven == oven }
+  }
+
+  claim every i in 1..result.size { result[i - 1].oven < result[i].oven }
+
+  // Each has its own time, beside the acceleration that the time was worked out from.
+  claim every run in result {
+    run.minutes == minutes_needed(energy, need, run.oven)
+      and run.acceleration == acceleration(energy, need.use_temperature, run.oven)
+  }
 
   var settings = ovens.sorted_by(oven => oven)
   settings.dedup()
@@ -44,8 +59,9 @@ pub fn minutes_needed(energy: Energy, need: Requirement, oven: Celsius) -> Int? 
       and every fewer in 0..minutes { not covers(fewer, energy, need, oven) }
   }
 
+  // The limit is written out, so that lowering `max_minutes` can't take this claim with it.
   claim if result is none {
-    every minutes in 0..=max_minutes { not covers(minutes, energy, need, oven) }
+    every minutes in 0..=(1 << 53) { not covers(minutes, energy, need, oven) }
   }
 
   factor = acceleration(energy, need.use_temperature, oven)

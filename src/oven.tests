@@ -33,3 +33,19 @@ test "a schedule has each oven once, coolest first" {
   expect runs.map(run => (run.oven, run.minutes))
     == [(-273.0, none), (55.0, 525_600), (125.0, 6770)]
 }
+
+test "a schedule of many ovens leaves none out, and never gives a hotter one longer" (
+  half_degrees: List<i8>,
+) {
+  ovens: List<Celsius> = half_degrees.map(n => F64(n) / 2.0)
+  expected = List.filled_by(256, n => F64(n - 128) / 2.0).filter(oven => ovens.has(oven))
+  runs = schedule(0.7, at_55(8760.0), ovens)
+  expect runs.map(run => F64(run.oven)) == expected
+  expect runs.map(run => run.minutes else panic("that's under the limit")).reversed().is_sorted()
+}
+
+test "times are given all the way up to 2^53 minutes" {
+  longest = 9_007_199_254_740_992.0 / 60.0
+  expect minutes_needed(0.7, at_55(longest), 55.0) is some(minutes) and minutes > (1 << 53) - 3
+  expect minutes_needed(0.7, at_55(longest + 1.0), 55.0) is none
+}

@@ -22,7 +22,30 @@ pub table Refusal | message: Str {
 const least_positive_energy = 0.00005
 
 pub fn fit(observations: [Observation]) -> Fit {
-  claim if succeeds { result.energy >= least_positive_energy }
+  // The claims write the limit out, so that changing `least_positive_energy` breaks one of them.
+  claim if succeeds { result.energy >= 0.00005 }
+
+  // The model is of the whole log, and a fit is what it gives at a point that has settled.
+  claim before Model.new(modeled) { identical(modeled, observations) }
+  claim if succeeds {
+    any Model.new returned model {
+      any newton.find_peak returned some(peak) {
+        newton.is_settled(peak)
+          and result.energy == model.energy(Dual.variables(peak.at)).v
+          and identical(result.shape, model.shape(Dual.variables(peak.at)).v)
+      }
+    }
+  }
+
+  // Each refusal is given only for its own reason.
+  claim (fails :no_failures) == not has_failures(observations)
+  claim (fails :one_temperature) == (has_failures(observations) and not has_two_ovens(observations))
+  claim (fails :unsettled) == (newton.find_peak returned none)
+  claim if fails :not_positive {
+    any Model.new returned model {
+      any newton.find_peak returned some(peak) { model.energy(Dual.variables(peak.at)).v < 0.00005 }
+    }
+  }
 
   model = Model.new(observations)
   peak = newton.find_peak(model.first_guess(), parameters => model.log_likelihood(parameters))
@@ -37,6 +60,18 @@ pub fn fit(observations: [Observation]) -> Fit {
     energy_error: standard_error(peak, energy.d),
     shape: shape.v,
     shape_error: standard_error(peak, shape.d),
+  }
+}
+
+spec fn has_failures(observations: [Observation]) -> Bool {
+  any each in observations { each.has_failure }
+}
+
+spec fn has_two_ovens(observations: [Observation]) -> Bool {
+  any a in observations {
+    any b in observations {
+      a.has_failure and b.has_failure and units.coldness(a.oven) != units.coldness(b.oven)
+    }
   }
 }
 

@@ -32,6 +32,21 @@ test "lives that are ten times shorter give exactly the energy that explains it"
   expect (fitted.energy - expected).abs() < 1e-8
 }
 
+// Returns a log whose lives at 100 °C and in a hotter oven differ by just what the energy explains.
+fn log_with_energy(energy: F64, hotter: Celsius) -> List<Observation> {
+  speedup = (energy / 8.617333262e-5 * (1.0 / 373.15 - 1.0 / (hotter + 273.15))).exp()
+  times: List<Hours> = [10.0, 70.0, 900.0]
+  failures(100.0, times) + failures(hotter, times.map(hours => hours / speedup))
+}
+
+test "an energy is given if it would print as 0.0001 or more, even from ovens that are close" {
+  energy = each(0.0000501, 0.001, 0.02, 0.3, 5.0)
+  fitted = fit(log_with_energy(energy, each(100.5, 150.0)))
+  expect (fitted.energy - energy).abs() < 1e-7
+}
+
+expect fit(log_with_energy(each(0.0000499, 1e-6, 0.0, -1e-6, -0.7), 150.0)) fails :not_positive
+
 test "survivors count the same on a failure's line as on their own" {
   rest = failures(100.0, [10.0, 70.0]) + failures(150.0, [1.0, 7.0])
   together =
@@ -39,6 +54,13 @@ test "survivors count the same on a failure's line as on their own" {
   apart = fit(rest + failures(100.0, [90.0]) + survivors(100.0, 90.0, 8))
   expect (together.energy - apart.energy).abs() < 1e-8
   expect (together.energy_error - apart.energy_error).abs() < 1e-8
+}
+
+test "a crowd of survivors counts the same on one line as on a thousand" {
+  rest = failures(100.0, [10.0, 70.0]) + failures(150.0, [1.0, 7.0])
+  together = fit(rest + survivors(100.0, 90.0, 5_000_000))
+  apart = fit(rest + List.filled(1000, survivors(100.0, 90.0, 5000)[0]))
+  expect (together.energy - apart.energy).abs() < 1e-7
 }
 
 expect fit([]) fails :no_failures

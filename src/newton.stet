@@ -29,7 +29,7 @@ pub fn find_peak(start: Vector, f: fn([Curved; 3]) -> Curved) -> Point? {
     point = try climb(point, f)
   }
 
-  none
+  if is_settled(point) { point } else { none }
 }
 
 // This looks at the undamped step and not at the slopes or the gain, since those also fade away on

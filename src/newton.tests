@@ -26,3 +26,12 @@ test "a function with no single peak doesn't settle" {
   expect find_peak([0.0, 0.0, 0.0], ([x, y, z]) => x * x - y * y - z * z) is none
   expect find_peak(start, ([x, _, _]) => x * F64.nan()) is none
 }
+
+// Each step on -x⁴ takes a third off x, and the search has settled once x is under 3e-9.
+fn search_that_needs(steps: Int) -> Point? {
+  start = 3e-9 * 1.5.pow(F64(steps) - 0.5)
+  find_peak([start, 0.0, 0.0], ([x, y, z]) => -x.powi(4) - y * y - z * z)
+}
+
+expect is_at(search_that_needs(each(0, 1, 99, 100)), [0.0, 0.0, 0.0])
+expect search_that_needs(101) is none

@@ -75,6 +75,17 @@ test "lives with no scatter don't settle, since the shape grows without end" {
   ) fails :unsettled
 }
 
+test "one life in each of two ovens never passes for a peak, whatever the rounding" (seed: u32) {
+  var rng = random.new(seed), log = List<Observation>()
+  for oven in [85.0 + rng.float() * 39.0, 125.0 + rng.float() * 100.0] {
+    life = 10.0.pow(rng.float() * 8.0 - 3.0)
+    for _ in 0..=rng.below(3) { log += failures(oven, [life]) }
+    if rng.below(2) == 0 { log += survivors(oven, life, 10.pow(rng.below(5))) }
+  }
+
+  expect fit(log) fails :unsettled
+}
+
 test "units that last longer in a hotter oven are refused" {
   expect fit(failures(100.0, [1.0, 7.0]) + failures(150.0, [10.0, 70.0])) fails :not_positive
 }

@@ -23,6 +23,9 @@ const dampings = [0.0, 1e-4, 1e-2, 1.0, 1e1, 1e2, 1e3, 1e4, 1e5, 1e6, 1e7, 1e8, 
 pub fn find_peak(start: Vector, f: fn([Curved; 3]) -> Curved) -> Point? {
   claim if result is some(peak) { is_settled(peak) }
 
+  // The slopes and curvature that passed that test are the function's own, at the point given.
+  claim if result is some(peak) { identical(peak, evaluate(peak.at, f)) }
+
   var point = evaluate(start, f)
   for _ in 0..max_steps {
     if is_settled(point) { return point }
@@ -35,9 +38,18 @@ pub fn find_peak(start: Vector, f: fn([Curved; 3]) -> Curved) -> Point? {
 // This looks at the undamped step and not at the slopes or the gain, since those also fade away on
 // a function that keeps rising toward a limit.
 pub fn is_settled(point: Point) -> Bool {
+  // Other claims rely on this function, so its meaning is stated apart from the code's tolerance.
+  claim result
+    == (matrix.solve(point.curvature, point.slopes) is some(next)
+      and is_negligible(next[0], point.at[0])
+      and is_negligible(next[1], point.at[1])
+      and is_negligible(next[2], point.at[2]))
+
   step = matrix.solve(point.curvature, point.slopes) else return false
   every i in 0..matrix.size { step[i].abs() <= step_tolerance * (1.0 + point.at[i].abs()) }
 }
+
+spec fn is_negligible(step: F64, at: F64) -> Bool { step.abs() <= 1e-9 * (1.0 + at.abs()) }
 
 fn climb(from: Point, f: fn([Curved; 3]) -> Curved) -> Point? {
   lowest_allowed = from.value - value_tolerance * (1.0 + from.value.abs())

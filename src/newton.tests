@@ -27,6 +27,13 @@ test "a function with no single peak doesn't settle" {
   expect find_peak(start, ([x, _, _]) => x * F64.nan()) is none
 }
 
+test "a function that keeps rising along any one axis doesn't settle" {
+  axis = each(0..3)
+  expect find_peak([1.0, 1.0, 1.0], at => {
+    -at[axis].exp() - at[(axis + 1) % 3].powi(2) - at[(axis + 2) % 3].powi(2)
+  }) is none
+}
+
 // Each step on -x⁴ takes a third off x, and the search has settled once x is under 3e-9.
 fn search_that_needs(steps: Int) -> Point? {
   start = 3e-9 * 1.5.pow(F64(steps) - 0.5)

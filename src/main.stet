@@ -48,6 +48,19 @@ fn read_log(file: cli.FileOrDash?) -> FailureLog {
 fn complain(message: Str) { io.print_error("burnin: {message}") }
 
 fn run(options: Options) -> Outcome {
+  // The outcome is the gravest thing that happened, so rejected lines never hide a missing result.
+  claim if succeeds {
+    match result {
+      :done => fit.fit returned _ and not has_untimed_oven() and not has_rejected_line()
+      :lines_rejected => fit.fit returned _ and not has_untimed_oven() and has_rejected_line()
+      :io_failed => false
+      :fit_refused => fit.fit failed _
+      :oven_too_slow => has_untimed_oven()
+    }
+  }
+
+  claim fails == (read_log failed _ or io.write_stdout failed _)
+
   log = read_log(options.log)
   for rejection in log.rejections { complain(report.describe_rejection(rejection)) }
   io.write_stdout(report.describe_log(log))
@@ -81,7 +94,29 @@ fn run(options: Options) -> Outcome {
   if log.rejections.is_empty() { :done } else { :lines_rejected }
 }
 
+spec fn has_rejected_line() -> Bool {
+  any read_log returned log { log.rejections.size > 0 }
+}
+
+spec fn has_untimed_oven() -> Bool {
+  any oven.schedule returned runs {
+    any each in runs { each.minutes is none }
+  }
+}
+
 fn main() -> u8 {
+  // These are the exit codes that README.md gives.
+  claim if run failed _ { result == 2 }
+  claim every run returned outcome {
+    result == match outcome {
+      :done => 0
+      :lines_rejected => 1
+      :io_failed => 2
+      :fit_refused => 3
+      :oven_too_slow => 4
+    }
+  }
+
   options = cli.read<Options>("burnin") catch e { return cli.report(e) }
   outcome = run(options) catch e { return io.report(Outcome.io_failed.exit_code, "burnin: {e}") }
   outcome.exit_code

@@ -103,6 +103,30 @@ test "a refused fit isn't printed, and gives no oven times" with scenarios {
   })
 }
 
+test "a rejected line doesn't change the exit code of a refused fit" with scenarios {
+  log = each("", "100,5,0\n", "100,50,0\n150,5,0\n", "100,1,0\n100,7,0\n150,10,0\n150,70,0\n")
+  with_tool(() => {
+    clean = run_command(one_year, input: log)
+    expect run_command(one_year, input: "\n{log}") == CommandResult {
+      exit_code: 3,
+      stdout: clean.stdout.replace("0 rejected", "1 rejected"),
+      stderr: "burnin: line 1 rejected: the line is blank\n{clean.stderr}",
+    }
+  })
+}
+
+test "a rejected line leaves the oven times, and exits 1 only if all have one" with scenarios {
+  (ovens, exit_code) = each(("--oven 140", u8(1)), ("--oven 140 --oven -200", u8(4)))
+  with_tool(() => {
+    clean = run_command("boards.csv {one_year} {ovens}")
+    expect run_command("{one_year} {ovens}", input: "\n{boards}") == CommandResult {
+      exit_code,
+      stdout: clean.stdout.replace("0 rejected", "1 rejected"),
+      stderr: "burnin: line 1 rejected: the line is blank\n{clean.stderr}",
+    }
+  })
+}
+
 test "a fit that can't be told from zero comes with a warning" with scenarios {
   with_tool(() => {
     run = run_command("", input: "100,10,0\n100,70,0\n150,9,0\n150,60,0\n")

@@ -30,5 +30,10 @@ expect_text err 'no failures'
 expect_exit 2 "$PROGRAM" missing
 expect_text err 'no such file or folder'
 
+# Results that couldn't be written weren't printed, so this is 2 and not 1.
+if [ -w /dev/full ]; then
+  expect_exit 2 sh -c '"$PROGRAM" log.csv > /dev/full'
+fi
+
 expect_exit 0 "$PROGRAM" --help
 expect_text out usage

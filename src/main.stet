@@ -61,6 +61,24 @@ fn run(options: Options) -> Outcome {
 
   claim fails == (read_log failed _ or io.write_stdout failed _)
 
+  // One log is read, and every used line of it is fitted.
+  claim read_log.calls.size == 1 and fit.fit.calls.size <= 1 and oven.schedule.calls.size <= 1
+  claim before fit.fit(fitting) {
+    any read_log returned log { identical(fitting, log.observations()) }
+  }
+
+  // The times are for the unrounded energy, and the requirement and the ovens that were asked for.
+  claim before oven.schedule(energy, need, ovens) {
+    (any fit.fit returned fitted { energy == fitted.energy })
+      and options.field_hours == need.field_hours
+      and options.use_temp == need.use_temperature
+      and any read_log returned log { are_ovens_asked_for(ovens, options, log) }
+  }
+
+  claim if succeeds and result is not :fit_refused and options.field_hours is not none {
+    oven.schedule called
+  }
+
   log = read_log(options.log)
   for rejection in log.rejections { complain(report.describe_rejection(rejection)) }
   io.write_stdout(report.describe_log(log))
@@ -92,6 +110,13 @@ fn run(options: Options) -> Outcome {
   }
 
   if log.rejections.is_empty() { :done } else { :lines_rejected }
+}
+
+// Unless ovens are named, each used line's oven is timed, even if no unit failed in it.
+spec fn are_ovens_asked_for(ovens: [Celsius], options: Options, log: FailureLog) -> Bool {
+  if options.ovens.size > 0 { return identical(ovens, options.ovens) }
+  ovens.size == log.entries.size
+    and every i, entry in log.entries { ovens[i] == entry.observation.oven }
 }
 
 spec fn has_rejected_line() -> Bool {

@@ -44,6 +44,23 @@ test "the log's own ovens are timed, unless others are named" with scenarios {
   })
 }
 
+// Returns the cells of the table that ends the output.
+fn table_rows(output: Str) -> List<List<Text>> {
+  (_, some(rows)) = output.cut_text("Minutes\n") else panic("there's no table in {output}")
+  rows.lines().map(row => row.words().map(cell => "{cell}"))
+}
+
+test "every oven of the log is timed, even one with only survivors" with scenarios {
+  quiet = ["85", "-40", "62.5", "125.25", "70", "95", "55"]
+  log = boards + quiet.map(oven => "{oven}, 24, 10, no failure\n").join("")
+  with_tool(() => {
+    run = run_command(one_year, input: log + "200, 0, 0\n")
+    expect run.exit_code == 1
+    expect table_rows(run.stdout).map(row => row[0]).join(" ")
+      == "-40 55 62.5 70 85 95 105 125 125.25 150"
+  })
+}
+
 test "an oven that would never finish gets no time, and the others still do" with scenarios {
   with_tool(() => {
     run = run_command("boards.csv {one_year} --oven -200 --oven 140")

@@ -45,7 +45,11 @@ fn read_log(file: cli.FileOrDash?) -> FailureLog {
   log
 }
 
-fn complain(message: Str) { io.print_error("burnin: {message}") }
+fn complain(message: Str) {
+  claim io.print_error("burnin: {message}") called
+
+  io.print_error("burnin: {message}")
+}
 
 fn run(options: Options) -> Outcome {
   // The outcome is the gravest thing that happened, so rejected lines never hide a missing result.
@@ -77,6 +81,20 @@ fn run(options: Options) -> Outcome {
 
   claim if succeeds and result is not :fit_refused and options.field_hours is not none {
     oven.schedule called
+  }
+
+  // The whole report is printed and nothing else, so without a fit there's no energy and no time.
+  claim never uses Stdout except [io.write_stdout]
+  claim before io.write_stdout(text) { is_part_of_report(text) }
+  claim if succeeds { has_printed_whole_report() }
+
+  // Each rejected line is reported, and no other line is called rejected.
+  claim after read_log returned log {
+    every rejection in log.rejections { complain(report.describe_rejection(rejection)) called }
+  }
+
+  claim before report.describe_rejection(rejection) {
+    any read_log returned log { log.rejections.has(rejection) }
   }
 
   log = read_log(options.log)
@@ -119,6 +137,28 @@ spec fn are_ovens_asked_for(ovens: [Celsius], options: Options, log: FailureLog)
     and every i, entry in log.entries { ovens[i] == entry.observation.oven }
 }
 
+spec fn is_part_of_report(text: [u8]) -> Bool {
+  (any read_log returned log { text == report.describe_log(log).bytes })
+    or (any fit.fit returned fitted { text == report.describe_fit(fitted).bytes })
+    or (any oven.schedule(_, need, _) returned runs {
+      text == report.describe_schedule(need, runs).bytes
+    })
+}
+
+spec fn has_printed_whole_report() -> Bool {
+  any read_log returned log {
+    counts = report.describe_log(log).bytes
+    (fit.fit failed _ and io.printed() == counts)
+      or (any fit.fit returned fitted {
+        with_fit = counts + report.describe_fit(fitted).bytes
+        (oven.schedule never called and io.printed() == with_fit)
+          or (any oven.schedule(_, need, _) returned runs {
+            io.printed() == with_fit + report.describe_schedule(need, runs).bytes
+          })
+      })
+  }
+}
+
 spec fn has_rejected_line() -> Bool {
   any read_log returned log { log.rejections.size > 0 }
 }
@@ -130,6 +170,11 @@ spec fn has_untimed_oven() -> Bool {
 }
 
 fn main() -> u8 {
+  // A valid command line is run once, as it was given, and only help is printed in any other way.
+  claim run.calls.size <= 1
+  claim after cli.read<Options> returned options { run(options) called }
+  claim never uses Stdout except [run, cli.read, cli.report]
+
   // These are the exit codes that README.md gives.
   claim if run failed _ { result == 2 }
   claim every run returned outcome {

@@ -61,6 +61,17 @@ test "every oven of the log is timed, even one with only survivors" with scenari
   })
 }
 
+// At the use temperature the energy doesn't matter, so these times can be worked out by hand.
+test "a time is printed in full, and part of a minute counts as a whole one" with scenarios {
+  (hours, minutes) =
+    each(("0.001", "1"), ("8.3", "498"), ("8.301", "499"), ("100000000000.5", "6000000000030"))
+  with_tool(() => {
+    run = run_command("boards.csv --field-hours {hours} --use-temp 40.5 --oven 40.5")
+    expect run.stdout.contains("To cover {hours} field hours at 40.5 °C:")
+    expect table_rows(run.stdout) == [["40.5", "1.00", minutes]]
+  })
+}
+
 test "an oven that would never finish gets no time, and the others still do" with scenarios {
   with_tool(() => {
     run = run_command("boards.csv {one_year} --oven -200 --oven 140")
@@ -150,6 +161,15 @@ test "a fit that can't be told from zero comes with a warning" with scenarios {
     expect run.exit_code == 0
     expect run.stdout.contains("95% interval -0.3863 to 0.4680")
     expect run.stderr.starts_with("burnin: warning: the 95% interval reaches zero")
+  })
+}
+
+test "a warning changes neither the exit code nor the oven times" with scenarios {
+  (extra_line, exit_code) = each(("", u8(0)), ("\n", u8(1)))
+  with_tool(() => {
+    run = run_command(one_year, input: "100,10,0\n100,70,0\n150,9,0\n150,60,0\n{extra_line}")
+    expect run.exit_code == exit_code and run.stderr.contains("warning")
+    expect table_rows(run.stdout).map(row => row[0]) == ["100", "150"]
   })
 }
 

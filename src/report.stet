@@ -27,6 +27,8 @@ pub fn describe_fit(fitted: Fit) -> Text {
 }
 
 pub fn warning(fitted: Fit) -> Str? {
+  claim (result is none) == (energy_interval(fitted).0 > 0.0)
+
   (low, _) = energy_interval(fitted)
   if low > 0.0 { return none }
   "warning: the 95% interval reaches zero, so this log doesn't show that heat speeds up failures"
@@ -38,12 +40,28 @@ fn energy_interval(fitted: Fit) -> (F64, F64) {
 }
 
 pub fn describe_schedule(need: Requirement, runs: [Run]) -> Text {
+  // Below the heading, each run has a row with its own oven and its minutes in full.
+  claim any unicode.format_table(rows, _) returned laid_out {
+    result.ends_with(laid_out)
+      and rows.size == runs.size + 1
+      and every i, run in runs { shows(rows[i + 1], run) }
+  }
+
   var rows: List<List<Text>> = [["Oven °C", "Acceleration", "Minutes"]]
-  for run in runs {
+  for done, run in runs {
+    invariant rows.size == done + 1 and every i in 0..done { shows(rows[i + 1], runs[i]) }
+
     minutes = if run.minutes is some(count) { "{count}" } else { "too many" }
     rows.push(["{run.oven}", run.acceleration.to_fixed(2), minutes])
   }
 
   "\nTo cover {need.field_hours} field hours at {need.use_temperature} °C:\n"
     + unicode.format_table(rows, [:right, :right, :right])
+}
+
+spec fn shows(row: [Text], run: Run) -> Bool {
+  row.size == 3 and row[0] == "{run.oven}" and match run.minutes {
+    some(count) => row[2] == "{count}"
+    none => row[2] == "too many"
+  }
 }

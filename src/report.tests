@@ -1,0 +1,14 @@
+fn fit_with_error(energy_error: F64) -> Fit {
+  Fit { energy: 0.98, energy_error, shape: 1.0, shape_error: 0.1 }
+}
+
+// The interval reaches zero once the standard error is just over half of 0.98 eV.
+expect warning(fit_with_error(0.4999)) is none
+expect warning(fit_with_error(each(0.5001, F64.infinity(), F64.nan()))) is not none
+
+test "the units still running are added up exactly, however many there are" {
+  var log = FailureLog.new()
+  for _ in 0..2 { log.add_line("125, 10, 9223372036854775807") }
+  expect describe_log(log)
+    == "Lines: 2 used, 0 rejected\nUnits: 2 failed, 18446744073709551614 still running\n"
+}

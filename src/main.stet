@@ -41,7 +41,13 @@ table Outcome    | exit_code: u8 {
 
 fn read_log(file: cli.FileOrDash?) -> FailureLog {
   var log = FailureLog.new()
-  io.reader_or_stdin(file?.path()).each_line(line => log.add_line(line))
+  io.reader_or_stdin(file?.path()).each_line(line => {
+    // No line that the reader gives is skipped or changed.
+    claim log.line_count == old log.line_count + 1 and FailureLog.add_line(line: line) called
+
+    log.add_line(line)
+  })
+
   log
 }
 

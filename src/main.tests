@@ -180,6 +180,24 @@ test "a log that can't be opened is an error" with scenarios {
   })
 }
 
+test "an odd line is reported under its own number, and the rest are still read" with scenarios {
+  odd: List<u8> = each(
+    concat(["# a comment"]),
+    concat([" \t"]),
+    concat(["125, 10, 0\r150, 10, 0"]),
+    concat(["125, 10, 0", [0]]),
+    concat([[0xff, 0xfe]]),
+    concat(["x".repeat(200_000)]),
+  )
+
+  with_tool(() => {
+    run = run_command("", input: concat([odd, "\n", boards, odd]))
+    expect run.exit_code == 1 and run.stdout == boards_fit.replace("0 rejected", "2 rejected")
+    expect run.stderr.lines().map(line => line.cut_text(" rejected: ").0)
+      == ["burnin: line 1", "burnin: line 24"]
+  })
+}
+
 table Line  | text: Str             | failed: Int | running: Int | complaint: Str {
   failure   | "125,10,2"            | 1           | 2            | ""
   survivors | "125,20,5,no failure" | 0           | 5            | ""

@@ -18,3 +18,12 @@ grep -q '^Lines: 1000000 used, 0 rejected' out
 grep -q '^Activation energy: 0.7000 eV' out
 grep -q '^Weibull shape: 0.5000' out
 grep -q '^ *125  *77.65  *6770$' out
+
+# Spoil every tenth line. Each of those has to be listed once, by its number, and no other.
+awk '{ print NR % 10 ? $0 : "spoiled" }' log.csv > spoiled.csv
+code=0
+"$PROGRAM" spoiled.csv > out 2> err || code=$?
+cat out
+[ "$code" = 1 ]
+grep -q '^Lines: 900000 used, 100000 rejected' out
+awk '$3 != NR * 10 { wrong = 1 } END { exit wrong || NR != 100000 }' err

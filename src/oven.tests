@@ -28,6 +28,19 @@ test "the time is the textbook formula's, rounded up" (energy_step: u8, hours: u
   expect F64(minutes) >= exact * (1.0 - 1e-12)
 }
 
+// The claims take the acceleration as given, so this is what ties it to the Arrhenius law.
+test "the acceleration is the textbook formula's, for any usual field and oven" {
+  for energy in [0.00005, 0.3, 0.7, 2.5] {
+    for field in -55..=125 by 9 {
+      for oven in -55..=300 by 5 {
+        kelvins = (F64(field) + 273.15, F64(oven) + 273.15)
+        expected = (energy * 11_604.518121746 * (1.0 / kelvins.0 - 1.0 / kelvins.1)).exp()
+        expect (acceleration(energy, F64(field), F64(oven)) / expected - 1.0).abs() < 1e-10
+      }
+    }
+  }
+}
+
 test "a schedule has each oven once, coolest first" {
   runs = schedule(0.7, at_55(8760.0), [125.0, 55.0, 125.0, -273.0])
   expect runs.map(run => (run.oven, run.minutes))

@@ -177,7 +177,7 @@ spec fn has_untimed_oven() -> Bool {
 
 fn main() -> u8 {
   // A valid command line is run once, as it was given, and only help is printed in any other way.
-  claim run.calls.size <= 1
+  claim cli.read<Options> called and run.calls.size <= 1
   claim after cli.read<Options> returned options { run(options) called }
   claim never uses Stdout except [run, cli.read, cli.report]
 

@@ -195,3 +195,26 @@ test "a log that has a peak settles, however lopsided it is" (seed: u32) {
 
   _ = fit(log) catch :not_positive { return }
 }
+
+// A random search found these. Each took over 350 steps when an overshoot could only be damped, and
+// the energies are the ones that it then reached.
+test "a log whose lives are almost all the same still settles" {
+  first = fit(
+    failures(106.0, [1085.8, 1086.8858])
+      + survivors(106.0, 1086.8858, 1_000_000)
+      + failures(111.0, [1085.8])
+      + survivors(-6.0, 3.79897, 1)
+      + survivors(29.0, 1334.9764, 1000)
+  )
+  expect (first.energy - 0.0263).abs() < 0.00005
+
+  second = fit(
+    failures(116.0, [5608.5, 5614.1085])
+      + survivors(116.0, 5614.1085, 1_000_000)
+      + failures(121.0, [5608.5])
+      + survivors(-7.0, 8755.325, 100)
+      + survivors(31.0, 2.78, 10)
+      + survivors(103.0, 9.36, 1000)
+  )
+  expect (second.energy - 0.0321).abs() < 0.00005
+}

@@ -36,4 +36,5 @@ pub fn add_to_diagonal(matrix: Matrix, amount: F64) -> Matrix {
 }
 
 pub fn add(a: Vector, b: Vector) -> Vector { [a[0] + b[0], a[1] + b[1], a[2] + b[2]] }
+pub fn scale(a: Vector, factor: F64) -> Vector { [a[0] * factor, a[1] * factor, a[2] * factor] }
 pub fn dot(a: Vector, b: Vector) -> F64 { a[0] * b[0] + a[1] * b[1] + a[2] * b[2] }

@@ -19,6 +19,10 @@ const value_tolerance = 1e-9
 // own step, and the later ones are ever shorter and closer to the steepest way up.
 const dampings = [0.0, 1e-4, 1e-2, 1.0, 1e1, 1e2, 1e3, 1e4, 1e5, 1e6, 1e7, 1e8, 1e10, 1e12]
 
+// How much of each step to try before damping it more. Damping also turns the step, and on a long,
+// narrow ridge that slows the search to a crawl.
+const step_shares = [1.0, 0.1, 0.01]
+
 // Returns none if the search doesn't settle. The tolerances suit inputs that are scaled to about 1.
 pub fn find_peak(start: Vector, f: fn([Curved; 3]) -> Curved) -> Point? {
   claim if result is some(peak) { is_settled(peak) }
@@ -56,10 +60,12 @@ fn climb(from: Point, f: fn([Curved; 3]) -> Curved) -> Point? {
   for damping in dampings {
     curvature = matrix.add_to_diagonal(from.curvature, damping)
     step = matrix.solve(curvature, from.slopes) else continue
-    next = evaluate(matrix.add(from.at, step), f)
+    for share in step_shares {
+      next = evaluate(matrix.add(from.at, matrix.scale(step, share)), f)
 
-    // A step out of the function's domain gives NaN, which fails this test too.
-    if next.value >= lowest_allowed { return next }
+      // A step out of the function's domain gives NaN, which fails this test too.
+      if next.value >= lowest_allowed { return next }
+    }
   }
 
   none

@@ -15,12 +15,15 @@
 ## Rules that must always hold
 1. An oven time covers the field life that I asked for, and one minute less wouldn't.
 2. A hotter oven never gets a longer time than a cooler one.
-3. Every line of my log is either used or reported as rejected with its number, and never both.
+3. Every line of my log is either used or reported as rejected with its number, and never both. A
+   used line counts in the fit, even if it repeats another.
 4. I'm never given a fit or an oven time from an activation energy that isn't positive.
 5. A fit that's printed is the peak of the likelihood. If it doesn't settle, I'm told so instead.
+6. Exit codes 0 and 1 mean that I got all the results I asked for, with a time for every oven.
 
 ## Other rules
-- An energy below 0.00005 eV, which would print as 0.0000, is refused as not positive.
+- An energy below 0.00005 eV, which would print as 0.0000, is refused as not positive. No larger
+  one is.
 - Failures at only one temperature are refused, even if other ovens have survivors.
 - A fit that hasn't settled after 100 Newton steps is reported as not settling.
 - If the energy is positive but its 95% interval reaches zero, the results are printed with a
@@ -29,6 +32,7 @@
 - Hours must be above zero, so a unit that's dead on arrival is a rejected line. Temperatures must
   be above absolute zero. A `no failure` line with no units is rejected.
 - An oven that's cooler than the field is allowed, and gets a time longer than the field life.
-- Ovens are listed coolest first, and each only once.
+- Ovens are listed coolest first, and each only once. The log's ovens are those on its used lines,
+  including any in which nothing failed.
 - The counts of lines and units are printed even when there's no fit.
-- If several exit codes apply, 3 or 4 is given and not 1.
+- If several exit codes apply, 3 or 4 is given and not 1, and 2 is given if the output was lost.

@@ -33,6 +33,9 @@ expect_text err 'no such file or folder'
 # Results that couldn't be written weren't printed, so this is 2 and not 1.
 if [ -w /dev/full ]; then
   expect_exit 2 sh -c '"$PROGRAM" log.csv > /dev/full'
+
+  # Nor was a rejected line reported, if its message was lost.
+  expect_exit 2 sh -c '"$PROGRAM" log.csv 2> /dev/full'
 fi
 
 expect_exit 0 "$PROGRAM" --help

@@ -71,6 +71,10 @@ fn run(options: Options) -> Outcome {
 
   claim fails == (read_log failed _ or io.write_stdout failed _)
 
+  // A run never succeeds with a message lost.
+  claim if succeeds { Stderr.write never returned :failed(_) }
+  claim never uses Stderr except [complain]
+
   // One log is read, and every used line of it is fitted.
   claim read_log.calls.size == 1 and fit.fit.calls.size <= 1 and oven.schedule.calls.size <= 1
   claim before fit.fit(fitting) {

@@ -36,3 +36,4 @@
   including any in which nothing failed.
 - The counts of lines and units are printed even when there's no fit.
 - If several exit codes apply, 3 or 4 is given and not 1, and 2 is given if the output was lost.
+- The run stops with code 2 at the first message that can't be written to standard error.

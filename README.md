@@ -45,7 +45,7 @@ no margin for its uncertainty.
 |-|-|
 | 0 | Every line was used, and the results were printed. |
 | 1 | The results were printed, but some lines were rejected. |
-| 2 | The command line is wrong, or the log couldn't be read, or the output couldn't be written. |
+| 2 | The command line is wrong, or the log couldn't be read, or the output or a message couldn't be written. |
 | 3 | There's no fit: it didn't settle, its energy isn't positive, or the log doesn't have failures at two temperatures. |
 | 4 | An oven would need more than 2^53 minutes, so it has no time. |
 
@@ -54,7 +54,7 @@ no margin for its uncertainty.
 
 | What's proved | Where the proof stops |
 |-|-|
-| Each line is recorded once, as used or as rejected, and never as both. Each rejected line is reported, and no other line is listed as rejected. | Splitting the input into lines, reading a line's values and wording the report are only tested. A write to standard error that fails goes unnoticed. |
+| Each line is recorded once, as used or as rejected, and never as both. Each rejected line is reported, or else the exit code is 2, and no other line is listed as rejected. | Splitting the input into lines, reading a line's values and wording the report are only tested. |
 | Every used line goes into the model once, with its own temperature, hours and units, even if it repeats another. | The likelihood that's worked out from the model is only tested. |
 | A fit is refused only for the reason given: no failures, failures at one temperature, a search that didn't settle, or an energy below 0.00005 eV. A refused fit prints no energy and no times. | It isn't proved that the search ever settles. Temperatures so close that 1/kT rounds to the same number count as one. |
 | Each oven time is the smallest whole number of minutes that covers the field hours, for the unrounded energy. A time is left out only if 2^53 minutes aren't enough. | That's at the acceleration factor that was computed. That it matches the Arrhenius formula is only tested. |

@@ -51,10 +51,14 @@ fn read_log(file: cli.FileOrDash?) -> FailureLog {
   log
 }
 
-fn complain(message: Str) {
-  claim io.print_error("burnin: {message}") called
+data MessageLost {}
 
-  io.print_error("burnin: {message}")
+// The messages are part of the results, so this fails where `io.print_error` would carry on.
+fn complain(message: Str) {
+  claim if succeeds { Stderr.write("burnin: {message}\n".bytes) returned :done }
+  claim fails == (Stderr.write returned :failed(_))
+
+  if Stderr.write("burnin: {message}\n") is :failed(_) { fail MessageLost {} }
 }
 
 fn run(options: Options) -> Outcome {
@@ -69,7 +73,7 @@ fn run(options: Options) -> Outcome {
     }
   }
 
-  claim fails == (read_log failed _ or io.write_stdout failed _)
+  claim fails == (read_log failed _ or io.write_stdout failed _ or complain failed _)
 
   // A run never succeeds with a message lost.
   claim if succeeds { Stderr.write never returned :failed(_) }
@@ -100,7 +104,9 @@ fn run(options: Options) -> Outcome {
 
   // Each rejected line is reported, and no other line is called rejected.
   claim after read_log returned log {
-    every rejection in log.rejections { complain(report.describe_rejection(rejection)) called }
+    complain failed _ or every rejection in log.rejections {
+      complain(report.describe_rejection(rejection)) returned _
+    }
   }
 
   claim before report.describe_rejection(rejection) {
@@ -108,7 +114,15 @@ fn run(options: Options) -> Outcome {
   }
 
   log = read_log(options.log)
-  for rejection in log.rejections { complain(report.describe_rejection(rejection)) }
+  for done, rejection in log.rejections {
+    invariant complain never failed _
+    invariant every i in 0..done {
+      complain(report.describe_rejection(log.rejections[i])) returned _
+    }
+
+    complain(report.describe_rejection(rejection))
+  }
+
   io.write_stdout(report.describe_log(log))
 
   observations = log.observations()

@@ -34,8 +34,11 @@ expect_text err 'no such file or folder'
 if [ -w /dev/full ]; then
   expect_exit 2 sh -c '"$PROGRAM" log.csv > /dev/full'
 
-  # Nor was a rejected line reported, if its message was lost.
+  # So it is if a message was lost: a rejected line, a refusal or a warning.
   expect_exit 2 sh -c '"$PROGRAM" log.csv 2> /dev/full'
+  expect_exit 2 sh -c '"$PROGRAM" < /dev/null 2> /dev/full'
+  printf '100,10,0\n100,70,0\n150,9,0\n150,60,0\n' > doubtful.csv
+  expect_exit 2 sh -c '"$PROGRAM" doubtful.csv 2> /dev/full'
 fi
 
 expect_exit 0 "$PROGRAM" --help

@@ -218,3 +218,14 @@ test "a log whose lives are almost all the same still settles" {
   )
   expect (second.energy - 0.0321).abs() < 0.00005
 }
+
+// The energy is from a separate program, which worked to 80 digits.
+test "a log whose ovens are hundredths of a degree apart settles" {
+  fitted = fit(
+    failures(150.02, [0.4])
+      + failures(149.99, [0.6])
+      + failures(150.0, [2.2])
+      + survivors(150.0, 24.0, 4997)
+  )
+  expect (fitted.energy - 17_592.3116).abs() < 0.0001
+}

@@ -229,3 +229,22 @@ test "a log whose ovens are hundredths of a degree apart settles" {
   )
   expect (fitted.energy - 17_592.3116).abs() < 0.0001
 }
+
+// With two ovens, the lives decide how much faster the hotter one is, and the temperatures only
+// decide what energy that takes. This returns the log of that speedup, or none if it's refused.
+fn log_speedup(seed: u32, hotter: Celsius) -> F64? {
+  var rng = random.new(seed), log = List<Observation>()
+  for oven in [125.0, hotter] {
+    log += failures(oven, List.filled_by(2, _ => 10.0.pow(rng.float() * 4.0 - 1.0)))
+    log += survivors(oven, 10.0.pow(rng.float() * 4.0 - 1.0), 10.pow(rng.below(10)))
+  }
+
+  fitted = fit(log) catch :not_positive { return none }
+  fitted.energy * (units.coldness(125.0) - units.coldness(hotter))
+}
+
+test "how far apart the ovens are has no say in whether a fit settles" (seed: u32) {
+  wide = log_speedup(seed, 150.0) else return
+  expect log_speedup(seed, 125.0 + each(1.0, 0.01, 0.0001)) is some(narrow)
+    and (narrow - wide).abs() < 1e-6
+}

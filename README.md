@@ -72,7 +72,7 @@ on are only tested.
 - The fit and its errors, against a textbook data set, a plain version of the model and simulated
   ovens.
 - That a log with no scatter at all in its lives doesn't settle, and that a search gets just 100 steps.
-- That a log with a peak does settle, even a lopsided one or one with almost no scatter. One whose
-  failures are all within a small fraction of a degree may be reported as not settling.
+- That a log with a peak does settle, even a lopsided one, one with almost no scatter or one whose
+  ovens are a small fraction of a degree apart.
 - The 95% interval, and printing the warning when it reaches zero.
 - A log of a million lines, which takes about a second, or five if the fit doesn't settle.

@@ -29,10 +29,10 @@ pub fn solve(matrix: Matrix, right: Vector) -> Vector? {
   x
 }
 
-pub fn add_to_diagonal(matrix: Matrix, amount: F64) -> Matrix {
-  var sum = matrix
-  for i in 0..size { sum[i][i] += amount }
-  sum
+pub fn scale_diagonal(matrix: Matrix, factor: F64) -> Matrix {
+  var scaled = matrix
+  for i in 0..size { scaled[i][i] *= factor }
+  scaled
 }
 
 pub fn add(a: Vector, b: Vector) -> Vector { [a[0] + b[0], a[1] + b[1], a[2] + b[2]] }

@@ -4,7 +4,8 @@ test "a solution satisfies its equations" (seed: [[i8; 3]; 3], wanted: [i8; 3]) 
   // A matrix times its transpose, plus the identity, is positive definite.
   rows = seed.map(row => to_vector(row))
   products = rows.map(row => [dot(row, rows[0]), dot(row, rows[1]), dot(row, rows[2])])
-  system = add_to_diagonal([products[0], products[1], products[2]], 1.0)
+  var system: Matrix = [products[0], products[1], products[2]]
+  for i in 0..size { system[i][i] += 1.0 }
   right = to_vector(wanted)
   x = solve(system, right) else panic("the matrix is positive definite")
   for i in 0..size { expect (dot(system[i], x) - right[i]).abs() < 1e-7 }

@@ -15,8 +15,9 @@ const step_tolerance = 1e-9
 // Close to the peak, a step gains less than the rounding error of a long sum.
 const value_tolerance = 1e-9
 
-// What to add to the curvature, in turn, until a step doesn't go downhill. The first is Newton's
-// own step, and the later ones are ever shorter and closer to the steepest way up.
+// What share of itself to add to the curvature's diagonal, in turn, until a step doesn't go
+// downhill. The first is Newton's own step, and the later ones are ever shorter and closer to the
+// steepest way up. A fixed amount would all but stop the search along an axis that curves gently.
 const dampings = [0.0, 1e-4, 1e-2, 1.0, 1e1, 1e2, 1e3, 1e4, 1e5, 1e6, 1e7, 1e8, 1e10, 1e12]
 
 // How much of each step to try before damping it more. Damping also turns the step, and on a long,
@@ -58,7 +59,7 @@ spec fn is_negligible(step: F64, at: F64) -> Bool { step.abs() <= 1e-9 * (1.0 + 
 fn climb(from: Point, f: fn([Curved; 3]) -> Curved) -> Point? {
   lowest_allowed = from.value - value_tolerance * (1.0 + from.value.abs())
   for damping in dampings {
-    curvature = matrix.add_to_diagonal(from.curvature, damping)
+    curvature = matrix.scale_diagonal(from.curvature, 1.0 + damping)
     step = matrix.solve(curvature, from.slopes) else continue
     for share in step_shares {
       next = evaluate(matrix.add(from.at, matrix.scale(step, share)), f)

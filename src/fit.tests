@@ -248,3 +248,8 @@ test "how far apart the ovens are has no say in whether a fit settles" (seed: u3
   expect log_speedup(seed, 125.0 + each(1.0, 0.01, 0.0001)) is some(narrow)
     and (narrow - wide).abs() < 1e-6
 }
+
+test "a survivor that was too cold to age leaves the fit as it was" {
+  log = log_with_energy(0.7, 150.0) + survivors(-273.149999, 1.0, 1)
+  expect (fit(log).energy - 0.7).abs() < 1e-7
+}

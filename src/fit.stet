@@ -87,15 +87,24 @@ fn standard_error(peak: Point, slopes: Vector) -> F64 {
 type Axis { center: F64, span: F64 }
 
 fn Axis.around(values: [F64]) -> Axis {
+  claim every value in values { result.reaches(value) }
+
   center = values.sum() / F64(values.size)
 
   // The least span keeps values that are all alike from being divided by zero.
   var span = 1.0
-  for value in values { span = max(span, (value - center).abs()) }
+  for done, value in values {
+    invariant every i in 0..done { Axis { center, span }.reaches(values[i]) }
+
+    span = max(span, (value - center).abs())
+  }
+
   Axis { center, span }
 }
 
 fn Axis.scale(self, value: F64) -> F64 { (value - @center) / @span }
+
+spec fn Axis.reaches(self, value: F64) -> Bool { not ((value - @center).abs() > @span) }
 
 // An observation on the model's axes.
 type Sample { coldness: F64, log_hours: F64, failures: F64, units: F64 }
@@ -117,6 +126,15 @@ fn Model.new(observations: [Observation]) -> Model {
   claim if succeeds {
     result.samples.size == observations.size and every i, seen in observations {
       stands_for(result.samples[i], seen, result.cold_axis, result.time_axis)
+    }
+  }
+
+  // The axes reach every observation. Far outside them, a step that's small enough to count as
+  // settled could still change a unit's hazard many times over.
+  claim if succeeds {
+    every seen in observations {
+      result.cold_axis.reaches(units.coldness(seen.oven))
+        and result.time_axis.reaches(seen.hours.ln())
     }
   }
 

@@ -86,10 +86,8 @@ fn standard_error(peak: Point, slopes: Vector) -> F64 {
 // and the energy is hard to tell from the offset.
 type Axis { center: F64, span: F64 }
 
-fn Axis.around(values: [F64]) -> Axis {
+fn Axis.around(center: F64, values: [F64]) -> Axis {
   claim every value in values { result.reaches(value) }
-
-  center = values.sum() / F64(values.size)
 
   // The least span keeps values that are all alike from being divided by zero.
   var span = 1.0
@@ -105,6 +103,8 @@ fn Axis.around(values: [F64]) -> Axis {
 fn Axis.scale(self, value: F64) -> F64 { (value - @center) / @span }
 
 spec fn Axis.reaches(self, value: F64) -> Bool { not ((value - @center).abs() > @span) }
+
+fn mean(values: [F64]) -> F64 { values.sum() / F64(values.size) }
 
 // An observation on the model's axes.
 type Sample { coldness: F64, log_hours: F64, failures: F64, units: F64 }
@@ -144,8 +144,13 @@ fn Model.new(observations: [Observation]) -> Model {
     fail Refusal.one_temperature
   }
 
-  cold_axis = Axis.around(failed.map(each => units.coldness(each.oven)))
-  time_axis = Axis.around(observations.map(each => each.hours.ln()))
+  // The failures set the center, since a far colder survivor would round their differences away.
+  cold_axis = Axis.around(
+    mean(failed.map(each => units.coldness(each.oven))),
+    observations.map(each => units.coldness(each.oven)),
+  )
+  log_hours = observations.map(each => each.hours.ln())
+  time_axis = Axis.around(mean(log_hours), log_hours)
   samples = observations.map(each => {
     failures = if each.has_failure { 1.0 } else { 0.0 }
     Sample {

@@ -250,6 +250,7 @@ test "how far apart the ovens are has no say in whether a fit settles" (seed: u3
 }
 
 test "a survivor that was too cold to age leaves the fit as it was" {
-  log = log_with_energy(0.7, 150.0) + survivors(-273.149999, 1.0, 1)
+  oven = each(-200.0, -273.0, -273.149999, -273.14999999999)
+  log = log_with_energy(0.7, 150.0) + survivors(oven, 1.0, 1)
   expect (fit(log).energy - 0.7).abs() < 1e-7
 }

@@ -254,3 +254,8 @@ test "a survivor that was too cold to age leaves the fit as it was" {
   log = log_with_energy(0.7, 150.0) + survivors(oven, 1.0, 1)
   expect (fit(log).energy - 0.7).abs() < 1e-7
 }
+
+test "the same lives in ovens that differ by a rounding error are refused" {
+  times: List<Hours> = [10.0, 70.0, 900.0]
+  expect fit(failures(125.0, times) + failures(125.00000000000006, times)) fails _
+}

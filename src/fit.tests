@@ -259,3 +259,12 @@ test "the same lives in ovens that differ by a rounding error are refused" {
   times: List<Hours> = [10.0, 70.0, 900.0]
   expect fit(failures(125.0, times) + failures(125.00000000000006, times)) fails _
 }
+
+test "an energy of zero is never given as positive, however close the ovens are" (seed: u32) {
+  var rng = random.new(seed)
+  times: List<Hours> = List.filled_by(2 + rng.below(3), _ => 10.0.pow(rng.float() * 4.0 - 1.0))
+  for digits in 0..=14 {
+    hotter = 125.0 + (1.0 + rng.float()) / 10.0.powi(digits)
+    expect fit(failures(125.0, times) + failures(hotter, times + times)) fails _
+  }
+}

@@ -24,7 +24,8 @@
 ## Other rules
 - An energy below 0.00005 eV, which would print as 0.0000, is refused as not positive. No larger
   one is.
-- Failures at only one temperature are refused, even if other ovens have survivors.
+- Failures at only one temperature are refused, even if other ovens have survivors. They count as at
+  one temperature if 1/kT differs by no more than 0.000001 per eV, which is 0.000014 °C at 125 °C.
 - A fit that hasn't settled after 100 Newton steps is reported as not settling.
 - If the energy is positive but its 95% interval reaches zero, the results are printed with a
   warning, and the exit code doesn't change.

@@ -56,7 +56,7 @@ no margin for its uncertainty.
 |-|-|
 | Each line is recorded once, as used or as rejected, and never as both. Each rejected line is reported, or else the exit code is 2, and no other line is listed as rejected. | Splitting the input into lines, reading a line's values and wording the report are only tested. |
 | Every used line goes into the model once, with its own temperature, hours and units, even if it repeats another. | The likelihood that's worked out from the model is only tested. |
-| A fit is refused only for the reason given: no failures, failures at one temperature, a search that didn't settle, or an energy below 0.00005 eV. A refused fit prints no energy and no times. | It isn't proved that the search ever settles. Temperatures so close that 1/kT rounds to the same number count as one. |
+| A fit is refused only for the reason given: no failures, failures at one temperature, a search that didn't settle, or an energy below 0.00005 eV. A refused fit prints no energy and no times. | It isn't proved that the search ever settles. Failures within about 0.00001 °C of each other count as at one temperature. |
 | Each oven time is the smallest whole number of minutes that covers the field hours, for the unrounded energy. A time is left out only if 2^53 minutes aren't enough. | That's at the acceleration factor that was computed. That it matches the Arrhenius formula is only tested. |
 | For the same energy and requirement, a hotter oven never gets a longer time than a cooler one. An oven that's no hotter than the field never gets less time than the field life itself. | |
 | The table has each oven that you named, or else each oven on a used line, even one with only survivors. Each is there once, coolest first, with its own minutes in full. | Reading the options, printing the acceleration and laying out the table are only tested. |

@@ -21,6 +21,11 @@ pub table Refusal | message: Str {
 // of exactly zero as positive.
 const least_positive_energy = 0.00005
 
+// Failures whose coldness differs by no more than this, which is 0.000014 °C at 125 °C, are at one
+// temperature. The energy's rounding error grows as the gap shrinks, and has to stay in the margin
+// above.
+const coldness_tolerance = 1e-6
+
 pub fn fit(observations: [Observation]) -> Fit {
   // The claims write the limit out, so that changing `least_positive_energy` breaks one of them.
   claim if succeeds { result.energy >= 0.00005 }
@@ -70,7 +75,7 @@ spec fn has_failures(observations: [Observation]) -> Bool {
 spec fn has_two_ovens(observations: [Observation]) -> Bool {
   any a in observations {
     any b in observations {
-      a.has_failure and b.has_failure and units.coldness(a.oven) != units.coldness(b.oven)
+      a.has_failure and b.has_failure and units.coldness(a.oven) > units.coldness(b.oven) + 1e-6
     }
   }
 }
@@ -138,17 +143,16 @@ fn Model.new(observations: [Observation]) -> Model {
     }
   }
 
-  failed = observations.filter(each => each.has_failure)
-  first = failed.first() else fail Refusal.no_failures
-  if failed.all(each => units.coldness(each.oven) == units.coldness(first.oven)) {
+  failure_coldness =
+    observations.filter(each => each.has_failure).map(each => units.coldness(each.oven))
+  coldest = failure_coldness.max() else fail Refusal.no_failures
+  if failure_coldness.all(coldness => coldest <= coldness + coldness_tolerance) {
     fail Refusal.one_temperature
   }
 
   // The failures set the center, since a far colder survivor would round their differences away.
-  cold_axis = Axis.around(
-    mean(failed.map(each => units.coldness(each.oven))),
-    observations.map(each => units.coldness(each.oven)),
-  )
+  cold_axis =
+    Axis.around(mean(failure_coldness), observations.map(each => units.coldness(each.oven)))
   log_hours = observations.map(each => each.hours.ln())
   time_axis = Axis.around(mean(log_hours), log_hours)
   samples = observations.map(each => {

@@ -257,7 +257,7 @@ test "a survivor that was too cold to age leaves the fit as it was" {
 
 test "the same lives in ovens that differ by a rounding error are refused" {
   times: List<Hours> = [10.0, 70.0, 900.0]
-  expect fit(failures(125.0, times) + failures(125.00000000000006, times)) fails _
+  expect fit(failures(125.0, times) + failures(125.00000000000006, times)) fails :one_temperature
 }
 
 test "an energy of zero is never given as positive, however close the ovens are" (seed: u32) {
@@ -265,6 +265,19 @@ test "an energy of zero is never given as positive, however close the ovens are"
   times: List<Hours> = List.filled_by(2 + rng.below(3), _ => 10.0.pow(rng.float() * 4.0 - 1.0))
   for digits in 0..=14 {
     hotter = 125.0 + (1.0 + rng.float()) / 10.0.powi(digits)
-    expect fit(failures(125.0, times) + failures(hotter, times + times)) fails _
+    log = failures(125.0, times) + failures(hotter, times + times)
+    if units.coldness(125.0) - units.coldness(hotter) > 1e-6 {
+      expect fit(log) fails :not_positive
+    } else {
+      expect fit(log) fails :one_temperature
+    }
   }
+}
+
+// At 125 °C, two temperatures count as one if they're within 0.00001366 °C.
+expect fit(log_with_gap(0.0000136)) fails :one_temperature
+expect fit(log_with_gap(0.0000137)).energy > 0.0
+
+fn log_with_gap(degrees: F64) -> List<Observation> {
+  failures(125.0, [10.0, 70.0]) + failures(125.0 + degrees, [1.0, 7.0])
 }

@@ -236,3 +236,10 @@ test "every line reaches the fit, even if it repeats another" with scenarios {
     }
   })
 }
+
+// The oven would need 129 minutes, but 4 times its acceleration is too large for a float.
+test "a field life that's too long to work with gets no time that's too short" with scenarios {
+  with_tool(() => {
+    expect_usage_error("--field-hours 1e308 --use-temp -257.7 --oven 105", "--field-hours")
+  })
+}

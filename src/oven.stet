@@ -59,6 +59,12 @@ pub fn minutes_needed(energy: Energy, need: Requirement, oven: Celsius) -> Int? 
       and every fewer in 0..minutes { not covers(fewer, energy, need, oven) }
   }
 
+  // A time never passes just because a product overflowed to infinity.
+  claim if result is some(minutes) {
+    field_minutes = F64(minutes) * acceleration(energy, need.use_temperature, oven)
+    min(field_minutes, F64.max_value()) / 60.0 >= need.field_hours
+  }
+
   // The limit is written out, so that lowering `max_minutes` can't take this claim with it.
   claim if result is none {
     every minutes in 0..=(1 << 53) { not covers(minutes, energy, need, oven) }

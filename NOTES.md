@@ -32,6 +32,8 @@
 - Oven times use the energy and the acceleration before they're rounded for printing.
 - Hours must be above zero, so a unit that's dead on arrival is a rejected line. Temperatures must
   be above absolute zero. A `no failure` line with no units is rejected.
+- A field life above 1e306 hours is a wrong command line.
+- An acceleration that's too large for a float is printed as `Infinity`, beside a time of 1 minute.
 - An oven that's cooler than the field is allowed, and gets a time longer than the field life.
 - Ovens are listed coolest first, and each only once. The log's ovens are those on its used lines,
   including any in which nothing failed.

@@ -3,9 +3,9 @@ import cli
 import io
 import ./failure_log { FailureLog }
 import ./fit
-import ./oven { Requirement }
+import ./oven { FieldHours, Requirement }
 import ./report
-import ./units { Celsius, Hours }
+import ./units { Celsius }
 
 // Fits an activation energy to a log of burn-in failures, and says how many minutes each oven must
 // run to cover a field life.
@@ -13,9 +13,9 @@ data Options {
   // lines of "°C, hours, units still running", each a failure
   // unless it ends in ", no failure" (default: standard input)
   log: cli.FileOrDash?,
-  field_hours: Hours?,   // the field life to cover
-  use_temp: Celsius?,    // the temperature in the field
-  ovens: List<Celsius>,  // an oven setting to time (default: those in the log)
+  field_hours: FieldHours?,  // the field life to cover
+  use_temp: Celsius?,        // the temperature in the field
+  ovens: List<Celsius>,      // an oven setting to time (default: those in the log)
 }
   where (field_hours is none) == (use_temp is none), "--field-hours and --use-temp go together",
     ovens.is_empty() or use_temp is not none, "--oven needs --field-hours and --use-temp"

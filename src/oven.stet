@@ -1,8 +1,11 @@
 // Converts a required field life to minutes in an oven.
 import ./growth
-import ./units { Celsius, Energy, Hours, coldness }
+import ./units { Celsius, Energy, coldness }
 
-pub data Requirement { field_hours: Hours, use_temperature: Celsius }
+// Much more than this would be too many minutes for a float to hold.
+pub type FieldHours = F64 where 0.0 < it <= 1e306, "has to be above zero, and at most 1e306"
+
+pub data Requirement { field_hours: FieldHours, use_temperature: Celsius }
 
 // Past this, a float can't tell one minute from the next.
 pub const max_minutes = 1 << 53
@@ -51,18 +54,15 @@ spec fn covers(minutes: Int, energy: Energy, need: Requirement, oven: Celsius) -
   F64(minutes) * acceleration(energy, need.use_temperature, oven) / 60.0 >= need.field_hours
 }
 
+// A product that overflows covers anything, so the largest float has to be enough as well.
+claim every need: Requirement { F64.max_value() / 60.0 >= need.field_hours }
+
 // Returns the fewest minutes that cover the requirement, or none if `max_minutes` aren't enough.
 pub fn minutes_needed(energy: Energy, need: Requirement, oven: Celsius) -> Int? {
   claim if result is some(minutes) {
     1 <= minutes <= max_minutes
       and covers(minutes, energy, need, oven)
       and every fewer in 0..minutes { not covers(fewer, energy, need, oven) }
-  }
-
-  // A time never passes just because a product overflowed to infinity.
-  claim if result is some(minutes) {
-    field_minutes = F64(minutes) * acceleration(energy, need.use_temperature, oven)
-    min(field_minutes, F64.max_value()) / 60.0 >= need.field_hours
   }
 
   // The limit is written out, so that lowering `max_minutes` can't take this claim with it.

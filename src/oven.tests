@@ -1,4 +1,6 @@
-fn at_55(field_hours: Hours) -> Requirement { Requirement { field_hours, use_temperature: 55.0 } }
+fn at_55(field_hours: FieldHours) -> Requirement {
+  Requirement { field_hours, use_temperature: 55.0 }
+}
 
 // The handbook example: at 0.7 eV, an hour at 125 °C is worth about 78 at 55 °C.
 expect (acceleration(0.7, 55.0, 125.0) - 77.65).abs() < 0.01
@@ -8,6 +10,9 @@ expect minutes_needed(0.7, at_55(1e-300), 125.0) == 1
 expect minutes_needed(1e300, at_55(8760.0), 125.0) == 1
 expect minutes_needed(0.7, at_55(1e300), 125.0) is none
 expect minutes_needed(0.7, at_55(1.0), -273.0) is none
+
+// An acceleration of e^705.35, which is 2.14e306, covers the longest field life in 28.09 minutes.
+expect minutes_needed(705.35 / (coldness(55.0) - coldness(125.0)), at_55(1e306), 125.0) == 29
 
 test "at the use temperature, a whole number of minutes isn't rounded up any further" {
   for tenths in 1..=10_000 {

@@ -1,7 +1,7 @@
-// The quantities that the log and the command line share.
+// The physical quantities that the other modules share.
 
 pub type Celsius = F64 where -273.15 < it <= F64.max_value(), "has to be above absolute zero"
-pub type Hours = F64 where 0.0 < it <= F64.max_value(), "has to be above zero"
+pub type Hours = F64 where 0.0 < it <= F64.max_value()
 
 // An activation energy, in electronvolts.
 pub type Energy = F64 where 0.0 < it <= F64.max_value()

@@ -40,6 +40,10 @@ table Outcome    | exit_code: u8 {
 }
 
 fn read_log(file: cli.FileOrDash?) -> FailureLog {
+  // A log that couldn't be read to its end is never passed off as the whole log.
+  claim if succeeds { io.Reader.each_line returned _ }
+  claim if succeeds { result.line_count == FailureLog.add_line.calls.size }
+
   var log = FailureLog.new()
   io.reader_or_stdin(file?.path()).each_line(line => {
     // No line that the reader gives is skipped or changed.
@@ -79,7 +83,8 @@ fn run(options: Options) -> Outcome {
   claim if succeeds { Stderr.write never returned :failed(_) }
   claim never uses Stderr except [complain]
 
-  // One log is read, and every used line of it is fitted.
+  // One log is read, the one that was named, and every used line of it is fitted.
+  claim read_log(options.log) called
   claim read_log.calls.size == 1 and fit.fit.calls.size <= 1 and oven.schedule.calls.size <= 1
   claim before fit.fit(fitting) {
     any read_log returned log { identical(fitting, log.observations()) }
@@ -113,6 +118,14 @@ fn run(options: Options) -> Outcome {
     any read_log returned log { log.rejections.has(rejection) }
   }
 
+  // A refusal is reported with its own reason, and a doubtful fit with its warning.
+  claim after fit.fit failed refusal { complain(refusal.message) called }
+  claim if succeeds {
+    after fit.fit returned fitted {
+      if report.warning(fitted) is some(warning) { complain(warning) returned _ }
+    }
+  }
+
   log = read_log(options.log)
   for done, rejection in log.rejections {
     invariant complain never failed _
@@ -133,6 +146,9 @@ fn run(options: Options) -> Outcome {
 
   io.write_stdout(report.describe_fit(fitted))
   if report.warning(fitted) is some(warning) { complain(warning) }
+
+  // This keeps the proof about the whole report from needing a long search.
+  prove io.printed() == report.describe_log(log).bytes + report.describe_fit(fitted).bytes
 
   if options.requirement() is some(need) {
     ovens = if options.ovens.is_empty() {

@@ -166,8 +166,9 @@ test "a fit that can't be told from zero comes with a warning" with scenarios {
 
 test "a warning changes neither the exit code nor the oven times" with scenarios {
   (extra_line, exit_code) = each(("", u8(0)), ("\n", u8(1)))
+  arguments = one_year + each("", " --oven 150 --oven 100")
   with_tool(() => {
-    run = run_command(one_year, input: "100,10,0\n100,70,0\n150,9,0\n150,60,0\n{extra_line}")
+    run = run_command(arguments, input: "100,10,0\n100,70,0\n150,9,0\n150,60,0\n{extra_line}")
     expect run.exit_code == exit_code and run.stderr.contains("warning")
     expect table_rows(run.stdout).map(row => row[0]) == ["100", "150"]
   })

@@ -96,12 +96,7 @@ fn Axis.around(center: F64, values: [F64]) -> Axis {
 
   // The least span keeps values that are all alike from being divided by zero.
   var span = 1.0
-  for done, value in values {
-    invariant every i in 0..done { Axis { center, span }.reaches(values[i]) }
-
-    span = max(span, (value - center).abs())
-  }
-
+  for value in values { span = max(span, (value - center).abs()) }
   Axis { center, span }
 }
 

@@ -11,6 +11,15 @@
    and a constant-rate model would bias the energy.
 3. **Should headings, comments and blank lines be let through?** The spec says that every line is
    used or reported, so they're reported as rejected like any other line that isn't data.
+4. **Should a fit be refused when it's this close to rounding error?** The spec only refuses an
+   energy that isn't positive and a fit that doesn't settle. The program also refuses a positive
+   energy below 0.00005 eV, and failures within about 0.00001 °C of each other. Without those
+   limits, an energy of exactly zero can be given as positive. Lives that all follow the Arrhenius
+   law to within 0.001% have a peak, at a shape above 100,000, but may be reported as not settling.
+   Finding it would take a search that's accurate on a much narrower ridge.
+5. **Should failures at one temperature ever be fitted?** They're always refused. If both a hotter
+   and a cooler oven have survivors, the likelihood can still have a peak, but its energy would
+   rest on those survivors alone.
 
 ## Rules that must always hold
 1. An oven time covers the field life that I asked for, and one minute less wouldn't.
@@ -34,6 +43,7 @@
   be above absolute zero. A `no failure` line with no units is rejected.
 - A field life above 1e306 hours is a wrong command line.
 - An acceleration that's too large for a float is printed as `Infinity`, beside a time of 1 minute.
+- If `--field-hours` or `--use-temp` is given twice, the last one counts.
 - An oven that's cooler than the field is allowed, and gets a time longer than the field life.
 - Ovens are listed coolest first, and each only once. The log's ovens are those on its used lines,
   including any in which nothing failed.

@@ -54,25 +54,26 @@ no margin for its uncertainty.
 
 | What's proved | Where the proof stops |
 |-|-|
-| Each line is recorded once, as used or as rejected, and never as both. Each rejected line is reported, or else the exit code is 2, and no other line is listed as rejected. | Splitting the input into lines, reading a line's values and wording the report are only tested. |
+| A log that couldn't be read to its end isn't fitted. Each line is recorded once, as used or as rejected, and never as both. Each rejected line is reported, or else the exit code is 2, and no other line is listed as rejected. | Splitting the input into lines, reading a line's values and wording the report are only tested. |
 | Every used line goes into the model once, with its own temperature, hours and units, even if it repeats another. | The likelihood that's worked out from the model is only tested. |
-| A fit is refused only for the reason given: no failures, failures at one temperature, a search that didn't settle, or an energy below 0.00005 eV. A refused fit prints no energy and no times. | It isn't proved that the search ever settles. Failures within about 0.00001 °C of each other count as at one temperature. |
-| Each oven time is the smallest whole number of minutes that covers the field hours, for the unrounded energy. A time is left out only if 2^53 minutes aren't enough. | That's at the acceleration factor that was computed. That it matches the Arrhenius formula is only tested. |
+| A fit is refused only for the reason given: no failures, failures at one temperature, a search that didn't settle, or an energy below 0.00005 eV. A refused fit is reported with that reason, and prints no energy and no times. | It isn't proved that the search ever settles. Failures within about 0.00001 °C of each other count as at one temperature. |
+| Each oven time is the smallest whole number of minutes that covers the field hours, for the unrounded energy. A time is left out only if 2^53 minutes aren't enough. | That's at the acceleration factor that was computed. That it matches the Arrhenius formula is only tested. One below about 1e-308 rounds to zero, so that oven gets no time even for a field life under 1e-294 hours. |
 | For the same energy and requirement, a hotter oven never gets a longer time than a cooler one. An oven that's no hotter than the field never gets less time than the field life itself. | |
 | The table has each oven that you named, or else each oven on a used line, even one with only survivors. Each is there once, coolest first, with its own minutes in full. | Reading the options, printing the acceleration and laying out the table are only tested. |
 | Unless reading or writing fails, the output is the counts, then any fit, then the table if there's a fit and you asked for one, and nothing else. | Adding up the counts, and the wording and rounding of the counts and the fit, are only tested. |
+| A fit whose 95% interval reaches zero comes with a warning, or else the exit code is 2. | Working out the interval is only tested. |
 | The exit codes are as above. In particular, 0 and 1 mean that all the results were printed, and 3 and 4 are given even if lines were rejected. | The code for a wrong command line is only tested. |
 
 **Checked on every run:** a fit is only given if its energy is at least 0.00005 eV, the likelihood
 curves down in every direction there, and one more Newton step would barely move it. It's proved
-that no fit is printed without those checks. The derivatives and the equation solver that they rely
-on are only tested.
+that no fit is printed without those checks. That they're made on the model's likelihood and no
+other function is only tested, as are the derivatives and the equation solver that they rely on.
 
 **Only tested,** besides the right-hand column above:
 - The fit and its errors, against a textbook data set, a plain version of the model and simulated
   ovens.
 - That a log with no scatter at all in its lives doesn't settle, and that a search gets just 100 steps.
 - That a log with a peak does settle, even a lopsided one, one with almost no scatter or one whose
-  ovens are a small fraction of a degree apart.
-- The 95% interval, and printing the warning when it reaches zero.
+  ovens are a small fraction of a degree apart. One whose lives all follow the Arrhenius law to
+  within 0.001% may still be reported as not settling.
 - A log of a million lines, which takes about a second, or five if the fit doesn't settle.

@@ -14,9 +14,9 @@
 4. **Should a fit be refused when it's this close to rounding error?** The spec only refuses an
    energy that isn't positive and a fit that doesn't settle. The program also refuses a positive
    energy below 0.00005 eV, and failures within about 0.00001 °C of each other. Without those
-   limits, an energy of exactly zero can be given as positive. Lives that all follow the Arrhenius
-   law to within 0.001% have a peak, at a shape above 100,000, but may be reported as not settling.
-   Finding it would take a search that's accurate on a much narrower ridge.
+   limits, an energy of exactly zero can be given as positive. Lives with so little scatter that
+   the shape would be above about 50,000 have a peak, but may be reported as not settling. Finding
+   it would take a search that's accurate on a much narrower ridge.
 5. **Should failures at one temperature ever be fitted?** They're always refused. If both a hotter
    and a cooler oven have survivors, the likelihood can still have a peak, but its energy would
    rest on those survivors alone.

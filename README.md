@@ -74,6 +74,6 @@ other function is only tested, as are the derivatives and the equation solver th
   ovens.
 - That a log with no scatter at all in its lives doesn't settle, and that a search gets just 100 steps.
 - That a log with a peak does settle, even a lopsided one, one with almost no scatter or one whose
-  ovens are a small fraction of a degree apart. One whose lives all follow the Arrhenius law to
-  within 0.001% may still be reported as not settling.
+  ovens are a small fraction of a degree apart. One with so little scatter that its shape would be
+  above about 50,000 may still be reported as not settling.
 - A log of a million lines, which takes about a second, or five if the fit doesn't settle.

@@ -6,9 +6,19 @@ import ./units { Celsius, Hours }
 
 pub type Count = Int where it >= 0
 
+// What a line says had failed at its hour.
+pub type Finding = failure | no_failure
+
 // The units that left one oven after the same number of hours.
-pub data Observation { oven: Celsius, hours: Hours, still_running: Count, has_failure: Bool }
-  where has_failure or still_running > 0
+pub data Observation { oven: Celsius, hours: Hours, still_running: Count, finding: Finding }
+  where finding is :failure or still_running > 0
+
+pub fn Observation.failed(self) -> Count {
+  match @finding {
+    :failure => 1
+    :no_failure => 0
+  }
+}
 
 pub table Problem   | message: Str {
   not_utf8          | "the line isn't UTF-8 text"
@@ -21,9 +31,9 @@ pub table Problem   | message: Str {
   no_units          | "the line has no failure and no units still running"
 }
 
-pub type Reading = used(Observation) | rejected(Problem)
+pub type Verdict = used(Observation) | rejected(Problem)
 
-pub fn read_line(line: [u8]) -> Reading {
+pub fn read_line(line: [u8]) -> Verdict {
   text = line.utf8() else return :rejected(:not_utf8)
   if text.is_blank() { return :rejected(:blank) }
   fields = text.split(',').map(field => field.trim())
@@ -34,10 +44,10 @@ pub fn read_line(line: [u8]) -> Reading {
   still_running = parse_count(fields[2]) else return :rejected(:bad_count)
 
   // The marker is words and not a count, so that hours written as 1,000 can't pass for two fields.
-  has_failure = fields.size == 3
-  if not has_failure and fields[3] != "no failure" { return :rejected(:bad_marker) }
-  if not has_failure and still_running == 0 { return :rejected(:no_units) }
-  :used(Observation { oven, hours, still_running, has_failure })
+  finding: Finding = if fields.size == 3 { :failure } else { :no_failure }
+  if finding is :no_failure and fields[3] != "no failure" { return :rejected(:bad_marker) }
+  if finding is :no_failure and still_running == 0 { return :rejected(:no_units) }
+  :used(Observation { oven, hours, still_running, finding })
 }
 
 fn parse_celsius(text: Str) -> Celsius? { Celsius.of(try text.to_float()) }

@@ -1,8 +1,8 @@
 expect read_line("125,37.5,4")
-  == :used(Observation { oven: 125.0, hours: 37.5, still_running: 4, has_failure: true })
+  == :used(Observation { oven: 125.0, hours: 37.5, still_running: 4, finding: :failure })
 
 expect read_line(" -40 ,\t1e3, 45, no failure ")
-  == :used(Observation { oven: -40.0, hours: 1000.0, still_running: 45, has_failure: false })
+  == :used(Observation { oven: -40.0, hours: 1000.0, still_running: 45, finding: :no_failure })
 
 expect read_line([0xff]) == :rejected(:not_utf8)
 expect read_line(each("", " \t")) == :rejected(:blank)
@@ -15,7 +15,7 @@ expect read_line("125,10,5,{each("no", "failure", "no failure yet")}") == :rejec
 expect read_line("125,10,0,no failure") == :rejected(:no_units)
 
 test "an observation reads back as it was written" (observation: Observation) {
-  marker = if observation.has_failure { "" } else { ", no failure" }
+  marker = if observation.finding is :failure { "" } else { ", no failure" }
   line = "{observation.oven}, {observation.hours}, {observation.still_running}{marker}"
   expect read_line(line) == :used(observation)
 }

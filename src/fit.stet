@@ -69,13 +69,13 @@ pub fn fit(observations: [Observation]) -> Fit {
 }
 
 spec fn has_failures(observations: [Observation]) -> Bool {
-  any each in observations { each.has_failure }
+  any each in observations { each.failed() > 0 }
 }
 
 spec fn has_two_ovens(observations: [Observation]) -> Bool {
   any a in observations {
     any b in observations {
-      a.has_failure and b.has_failure and units.coldness(a.oven) > units.coldness(b.oven) + 1e-6
+      a.failed() > 0 and b.failed() > 0 and units.coldness(a.oven) > units.coldness(b.oven) + 1e-6
     }
   }
 }
@@ -112,7 +112,7 @@ type Sample { coldness: F64, log_hours: F64, failures: F64, units: F64 }
 spec fn stands_for(sample: Sample, seen: Observation, cold_axis: Axis, time_axis: Axis) -> Bool {
   identical(sample.coldness, cold_axis.scale(units.coldness(seen.oven)))
     and identical(sample.log_hours, time_axis.scale(seen.hours.ln()))
-    and sample.failures == (if seen.has_failure { 1.0 } else { 0.0 })
+    and sample.failures == (if seen.finding is :failure { 1.0 } else { 0.0 })
     and identical(sample.units, sample.failures + F64(seen.still_running))
 }
 
@@ -139,7 +139,7 @@ fn Model.new(observations: [Observation]) -> Model {
   }
 
   failure_coldness =
-    observations.filter(each => each.has_failure).map(each => units.coldness(each.oven))
+    observations.filter(each => each.failed() > 0).map(each => units.coldness(each.oven))
   coldest = failure_coldness.max() else fail Refusal.no_failures
   if failure_coldness.all(coldness => coldest <= coldness + coldness_tolerance) {
     fail Refusal.one_temperature
@@ -151,7 +151,7 @@ fn Model.new(observations: [Observation]) -> Model {
   log_hours = observations.map(each => each.hours.ln())
   time_axis = Axis.around(mean(log_hours), log_hours)
   samples = observations.map(each => {
-    failures = if each.has_failure { 1.0 } else { 0.0 }
+    failures = F64(each.failed())
     Sample {
       coldness: cold_axis.scale(units.coldness(each.oven)),
       log_hours: time_axis.scale(each.hours.ln()),

@@ -3,11 +3,11 @@ import ./failure_log { Count }
 import ./units { Celsius, Hours }
 
 fn failures(oven: Celsius, times: [Hours]) -> List<Observation> {
-  times.map(hours => Observation { oven, hours, still_running: 0, has_failure: true })
+  times.map(hours => Observation { oven, hours, still_running: 0, finding: :failure })
 }
 
 fn survivors(oven: Celsius, hours: Hours, still_running: Count) -> List<Observation> {
-  [Observation { oven, hours, still_running, has_failure: false }]
+  [Observation { oven, hours, still_running, finding: :no_failure }]
 }
 
 // Nelson and Hahn's life test of motor insulation. The textbook fit has a slope of 9.72 against
@@ -50,7 +50,7 @@ expect fit(log_with_energy(each(0.0000499, 1e-6, 0.0, -1e-6, -0.7), 150.0)) fail
 test "survivors count the same on a failure's line as on their own" {
   rest = failures(100.0, [10.0, 70.0]) + failures(150.0, [1.0, 7.0])
   together =
-    fit(rest + [Observation { oven: 100.0, hours: 90.0, still_running: 8, has_failure: true }])
+    fit(rest + [Observation { oven: 100.0, hours: 90.0, still_running: 8, finding: :failure }])
   apart = fit(rest + failures(100.0, [90.0]) + survivors(100.0, 90.0, 8))
   expect (together.energy - apart.energy).abs() < 1e-8
   expect (together.energy_error - apart.energy_error).abs() < 1e-8
@@ -114,7 +114,7 @@ fn plain_log_likelihood(log: [Observation], energy: F64, shape: F64) -> F64 {
     speedup = (energy / 8.617333262e-5 * (1.0 / 398.15 - 1.0 / (line.oven + 273.15))).exp()
     aged = (line.hours * speedup).pow(shape)
     exposure += aged * F64(line.still_running)
-    if line.has_failure {
+    if line.finding is :failure {
       exposure += aged
       failed += 1.0
       total += (shape * aged / line.hours).ln()

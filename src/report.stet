@@ -12,7 +12,7 @@ pub fn describe_rejection(rejection: Rejection) -> Text {
 }
 
 pub fn describe_log(log: FailureLog) -> Text {
-  failures = log.entries.count(entry => entry.observation.has_failure)
+  failures = log.entries.sum(entry => i128(entry.observation.failed()))
   still_running = log.entries.sum(entry => i128(entry.observation.still_running))
   "Lines: {log.entries.size} used, {log.rejections.size} rejected\n"
     + "Units: {failures} failed, {still_running} still running\n"

@@ -1,24 +1,35 @@
 // Reads a burn-in log, in which each line is one of these:
 //
-//     125, 37.5, 4              a unit failed, and 4 others were taken out then, still running
-//     125, 168, 45, no failure  45 units were taken out, still running
+//     125, 37.5, 4                    a unit failed, and 4 others were taken out then, still running
+//     125, 168, 45, no failure        45 units were taken out, still running
+//     150, 48, 50, 6 failed since 24  6 units failed between 24 and 48 hours, and 50 were taken out
 import ./units { Celsius, Hours }
 
 pub type Count = Int where it >= 0
 
+// Units that worked at the hour `since`, and were found failed at their line's hour.
+pub data Reading { failed: Count, since: F64 } where since >= 0.0
+
 // What a line says had failed at its hour.
-pub type Finding = failure | no_failure
+pub type Finding = failure | no_failure | reading(Reading)
 
 // The units that left one oven after the same number of hours.
 pub data Observation { oven: Celsius, hours: Hours, still_running: Count, finding: Finding }
-  where finding is :failure or still_running > 0
+  where match finding {
+    :failure => true
+    :no_failure => still_running > 0
+    :reading(reading) => reading.since < hours
+  }
 
 pub fn Observation.failed(self) -> Count {
   match @finding {
     :failure => 1
     :no_failure => 0
+    :reading(reading) => reading.failed
   }
 }
+
+pub fn Observation.has_units(self) -> Bool { @failed() > 0 or @still_running > 0 }
 
 pub table Problem   | message: Str {
   not_utf8          | "the line isn't UTF-8 text"
@@ -27,7 +38,9 @@ pub table Problem   | message: Str {
   bad_temperature   | "the temperature isn't a number of degrees Celsius above absolute zero"
   bad_hours         | "the hours on test aren't a number above zero"
   bad_count         | "the units still running aren't a whole number, zero or more"
-  bad_marker        | "only \"no failure\" may follow the units still running"
+  bad_marker        | "only \"no failure\" or \"N failed since HOURS\" may follow the units still running"
+  bad_failed_count  | "the units that failed aren't a whole number, zero or more"
+  bad_since         | "the earlier hour isn't a number, zero or more, that's below the hours on test"
   no_units          | "the line has no failure and no units still running"
 }
 
@@ -43,11 +56,26 @@ pub fn read_line(line: [u8]) -> Verdict {
   hours = parse_hours(fields[1]) else return :rejected(:bad_hours)
   still_running = parse_count(fields[2]) else return :rejected(:bad_count)
 
-  // The marker is words and not a count, so that hours written as 1,000 can't pass for two fields.
-  finding: Finding = if fields.size == 3 { :failure } else { :no_failure }
-  if finding is :no_failure and fields[3] != "no failure" { return :rejected(:bad_marker) }
+  finding: Finding = if fields.size == 3 {
+    :failure
+  } else {
+    parse_marker(fields[3], hours) catch problem { return :rejected(problem) }
+  }
+
   if finding is :no_failure and still_running == 0 { return :rejected(:no_units) }
   :used(Observation { oven, hours, still_running, finding })
+}
+
+// The marker has words and not just a count, so that hours written as 1,000 can't pass for two
+// fields.
+fn parse_marker(marker: Str, hours: Hours) -> Finding {
+  if marker == "no failure" { return :no_failure }
+  parts = marker.split(' ').filter(part => not part.is_empty())
+  [count, "failed", "since", earlier] = parts else fail Problem.bad_marker
+  failed = parse_count(count) else fail Problem.bad_failed_count
+  since = earlier.to_float() else fail Problem.bad_since
+  if not (0.0 <= since < hours) { fail Problem.bad_since }
+  :reading(Reading { failed, since })
 }
 
 fn parse_celsius(text: Str) -> Celsius? { Celsius.of(try text.to_float()) }

@@ -14,14 +14,45 @@ expect read_line(each("125,1,000,5", "125,37,5,0", "125,10,5,")) == :rejected(:b
 expect read_line("125,10,5,{each("no", "failure", "no failure yet")}") == :rejected(:bad_marker)
 expect read_line("125,10,0,no failure") == :rejected(:no_units)
 
+fn read_marker(marker: Str) -> Verdict { read_line("150, 48, 0, {marker}") }
+
+fn reading_of(failed: Count, since: F64) -> Verdict {
+  finding: Finding = :reading(Reading { failed, since })
+  :used(Observation { oven: 150.0, hours: 48.0, still_running: 0, finding })
+}
+
+expect read_marker(each("6 failed since 24", "6   failed  since  2.4e1 ")) == reading_of(6, 24.0)
+expect read_marker("0 failed since 0") == reading_of(0, 0.0)
+expect read_marker("9223372036854775807 failed since 47.9") == reading_of(Int.max_value(), 47.9)
+
+expect read_marker(each("6 failed", "6 failed since", "failed since 24", "6 failed since 24 h"))
+  == :rejected(:bad_marker)
+
+expect read_marker(
+  each("6 Failed since 24", "6 failed SINCE 24", "6failed since 24", "no  failure")
+) == :rejected(:bad_marker)
+
+expect read_marker("6\tfailed since 24") == :rejected(:bad_marker)
+
+expect read_marker("{each("-3", "1.5", "six", "6\t", "9223372036854775808")} failed since 24")
+  == :rejected(:bad_failed_count)
+
+expect read_marker("6 failed since {each("48", "49", "-1", "nan", "24h", "\t24")}")
+  == :rejected(:bad_since)
+
 test "an observation reads back as it was written" (observation: Observation) {
-  marker = if observation.finding is :failure { "" } else { ", no failure" }
+  marker = match observation.finding {
+    :failure => ""
+    :no_failure => ", no failure"
+    :reading(reading) => ", {reading.failed} failed since {reading.since}"
+  }
+
   line = "{observation.oven}, {observation.hours}, {observation.still_running}{marker}"
   expect read_line(line) == :used(observation)
 }
 
 test "a damaged line doesn't disturb its neighbors" (position: u8, new_byte: u8?) {
-  var damaged = copy "125, 1.5e2, 45, no failure".bytes
+  var damaged = copy each("125, 1.5e2, 45, no failure", "125, 48, 5, 6 failed since 24").bytes
   index = Int(position) % damaged.size
   if new_byte is some(byte) { damaged[index] = byte } else { damaged.truncate(index) }
 

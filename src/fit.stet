@@ -5,6 +5,7 @@ import extra/dual { Dual, Elementary }
 import ./failure_log { Observation }
 import ./matrix { Vector }
 import ./newton { Point }
+import ./reading
 import ./units { Energy }
 
 // Each error is one standard error.
@@ -30,8 +31,11 @@ pub fn fit(observations: [Observation]) -> Fit {
   // The claims write the limit out, so that changing `least_positive_energy` breaks one of them.
   claim if succeeds { result.energy >= 0.00005 }
 
-  // The model is of the whole log, and a fit is what it gives at a point that has settled.
-  claim before Model.new(modeled) { identical(modeled, observations) }
+  // The model is of all the log's units, and a fit is what it gives at a point that has settled.
+  claim before Model.new(modeled) {
+    identical(modeled, observations.filter(each => each.has_units()))
+  }
+
   claim if succeeds {
     any Model.new returned model {
       any newton.find_peak returned some(peak) {
@@ -52,7 +56,8 @@ pub fn fit(observations: [Observation]) -> Fit {
     }
   }
 
-  model = Model.new(observations)
+  // A reading with no units mustn't even stretch the axes.
+  model = Model.new(observations.filter(each => each.has_units()))
   peak = newton.find_peak(model.first_guess(), parameters => model.log_likelihood(parameters))
     else fail Refusal.unsettled
 
@@ -104,17 +109,58 @@ fn Axis.scale(self, value: F64) -> F64 { (value - @center) / @span }
 
 spec fn Axis.reaches(self, value: F64) -> Bool { not ((value - @center).abs() > @span) }
 
-fn mean(values: [F64]) -> F64 { values.sum() / F64(values.size) }
+// A reading counts once for each of its failures, as if they had a line each.
+fn mean(observations: [Observation], value: fn(Observation) -> F64) -> F64 {
+  observations.sum(each => weight(each) * value(each)) / observations.sum(each => weight(each))
+}
 
-// An observation on the model's axes.
-type Sample { coldness: F64, log_hours: F64, failures: F64, units: F64 }
+fn weight(seen: Observation) -> F64 { F64(max(seen.failed(), 1)) }
+
+// An observation on the model's axes. `units` are those that are known to have lasted until its
+// hour, and `failures` are those of them that failed just then.
+type Sample { coldness: F64, log_hours: F64, failures: F64, units: F64, found: Found? }
+
+// The failures of a reading. `gap` is how far back on the time axis they last worked, and is none
+// if that was at hour 0.
+type Found { count: F64, gap: F64? }
 
 spec fn stands_for(sample: Sample, seen: Observation, cold_axis: Axis, time_axis: Axis) -> Bool {
   identical(sample.coldness, cold_axis.scale(units.coldness(seen.oven)))
     and identical(sample.log_hours, time_axis.scale(seen.hours.ln()))
     and sample.failures == (if seen.finding is :failure { 1.0 } else { 0.0 })
     and identical(sample.units, sample.failures + F64(seen.still_running))
+    and if seen.finding is :reading(taken) and taken.failed > 0 {
+      sample.found is some(found)
+        and found.count == F64(taken.failed)
+        and match reading.log_hours_gap(taken.since, seen.hours) {
+          some(gap) => found.gap is some(scaled) and identical(scaled, gap / time_axis.span)
+          none => found.gap is none
+        }
+    } else {
+      sample.found is none
+    }
 }
+
+fn Sample.new(seen: Observation, cold_axis: Axis, time_axis: Axis) -> Sample {
+  claim stands_for(result, seen, cold_axis, time_axis)
+
+  failures = if seen.finding is :failure { 1.0 } else { 0.0 }
+  var found: Found? = none
+  if seen.finding is :reading(taken) and taken.failed > 0 {
+    gap = reading.log_hours_gap(taken.since, seen.hours)
+    found = Found { count: F64(taken.failed), gap: gap.map(each => each / time_axis.span) }
+  }
+
+  Sample {
+    coldness: cold_axis.scale(units.coldness(seen.oven)),
+    log_hours: time_axis.scale(seen.hours.ln()),
+    failures,
+    units: failures + F64(seen.still_running),
+    found,
+  }
+}
+
+fn Sample.found_count(self) -> F64 { @found?.count else 0.0 }
 
 // The parameters are [time_slope, cold_slope, offset], and the log of a unit's cumulative hazard is
 // `time_slope * log_hours - cold_slope * coldness + offset`. In those terms the log-likelihood is
@@ -122,7 +168,7 @@ spec fn stands_for(sample: Sample, seen: Observation, cold_axis: Axis, time_axis
 type Model { samples: List<Sample>, cold_axis: Axis, time_axis: Axis }
 
 fn Model.new(observations: [Observation]) -> Model {
-  // Every observation is in the model once, with its own temperature, hours and units.
+  // Every observation is in the model once, with its own temperature, hours, units and gap.
   claim if succeeds {
     result.samples.size == observations.size and every i, seen in observations {
       stands_for(result.samples[i], seen, result.cold_axis, result.time_axis)
@@ -138,50 +184,60 @@ fn Model.new(observations: [Observation]) -> Model {
     }
   }
 
-  failure_coldness =
-    observations.filter(each => each.failed() > 0).map(each => units.coldness(each.oven))
+  with_failures = observations.filter(each => each.failed() > 0)
+  failure_coldness = with_failures.map(each => units.coldness(each.oven))
   coldest = failure_coldness.max() else fail Refusal.no_failures
   if failure_coldness.all(coldness => coldest <= coldness + coldness_tolerance) {
     fail Refusal.one_temperature
   }
 
   // The failures set the center, since a far colder survivor would round their differences away.
-  cold_axis =
-    Axis.around(mean(failure_coldness), observations.map(each => units.coldness(each.oven)))
-  log_hours = observations.map(each => each.hours.ln())
-  time_axis = Axis.around(mean(log_hours), log_hours)
-  samples = observations.map(each => {
-    failures = F64(each.failed())
-    Sample {
-      coldness: cold_axis.scale(units.coldness(each.oven)),
-      log_hours: time_axis.scale(each.hours.ln()),
-      failures,
-      units: failures + F64(each.still_running),
-    }
-  })
-
+  cold_axis = Axis.around(
+    mean(with_failures, each => units.coldness(each.oven)),
+    observations.map(each => units.coldness(each.oven)),
+  )
+  time_axis = Axis.around(
+    mean(observations, each => each.hours.ln()),
+    observations.map(each => each.hours.ln()),
+  )
+  samples = observations.map(each => Sample.new(each, cold_axis, time_axis))
   Model { samples, cold_axis, time_axis }
 }
 
 // Leaves out a term that doesn't depend on the parameters.
 fn Model.log_likelihood<T: Elementary>(self, parameters: [T; 3]) -> T {
   [time_slope, cold_slope, offset] = parameters
-  var total = time_slope.ln() * @failure_count()
+
+  // With only readings since 0, the search may pass through a slope that has no log.
+  failures = @samples.sum(sample => sample.failures)
+  var total = if failures > 0.0 { time_slope.ln() * failures } else { time_slope * 0.0 }
   for sample in @samples {
     log_hazard = time_slope * sample.log_hours - cold_slope * sample.coldness + offset
-    total += log_hazard * sample.failures - log_hazard.exp() * sample.units
+
+    // Where every unit had failed by a reading, the hazard may rightly be too large for a float.
+    if sample.units > 0.0 {
+      total += log_hazard * sample.failures - log_hazard.exp() * sample.units
+    }
+
+    if sample.found is some(found) {
+      log_chance = match found.gap {
+        some(gap) => reading.log_chance_between(log_hazard, time_slope * gap)
+        none => reading.log_chance_by(log_hazard)
+      }
+
+      total += log_chance * found.count
+    }
   }
 
   total
 }
 
-// Temperature has no effect, and the offset predicts as many failures as there were.
+// Temperature has no effect, and the offset predicts about as many failures as there were.
 fn Model.first_guess(self) -> Vector {
-  exposure = @samples.sum(sample => sample.units * sample.log_hours.exp())
-  [1.0, 0.0, (@failure_count() / exposure).ln()]
+  exposure = @samples.sum(sample => (sample.units + sample.found_count()) * sample.log_hours.exp())
+  failed = @samples.sum(sample => sample.failures + sample.found_count())
+  [1.0, 0.0, (failed / exposure).ln()]
 }
-
-fn Model.failure_count(self) -> F64 { @samples.sum(sample => sample.failures) }
 
 fn Model.shape<T: Elementary>(self, parameters: [T; 3]) -> T { parameters[0] / @time_axis.span }
 

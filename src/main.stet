@@ -11,7 +11,9 @@ import ./units { Celsius }
 // run to cover a field life.
 data Options {
   // lines of "°C, hours, units still running", each a failure
-  // unless it ends in ", no failure" (default: standard input)
+  // unless it ends in ", no failure" or is a reading. The reading
+  // "150, 48, 50, 6 failed since 24" found 6 units failed at 48
+  // hours that had worked at 24 (default: standard input)
   log: cli.FileOrDash?,
   field_hours: FieldHours?,  // the field life to cover
   use_temp: Celsius?,        // the temperature in the field

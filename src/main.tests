@@ -199,11 +199,13 @@ test "an odd line is reported under its own number, and the rest are still read"
   })
 }
 
-table Line  | text: Str             | failed: Int | running: Int | complaint: Str {
-  failure   | "125,10,2"            | 1           | 2            | ""
-  survivors | "125,20,5,no failure" | 0           | 5            | ""
-  blank     | ""                    | 0           | 0            | "the line is blank"
-  no_hours  | "125,0,2"             | 0           | 0            | "the hours on test aren't a number above zero"
+table Line  | text: Str                    | failed: Int | running: Int | complaint: Str {
+  failure   | "125,10,2"                   | 1           | 2            | ""
+  survivors | "125,20,5,no failure"        | 0           | 5            | ""
+  reading   | "125,20,4,3 failed since 10" | 3           | 4            | ""
+  no_units  | "150,20,0,0 failed since 0"  | 0           | 0            | ""
+  blank     | ""                           | 0           | 0            | "the line is blank"
+  no_hours  | "125,0,2"                    | 0           | 0            | "the hours on test aren't a number above zero"
 }
 
 test "each line is counted in the totals or listed by its number" (lines: List<Line>)
@@ -242,5 +244,95 @@ test "every line reaches the fit, even if it repeats another" with scenarios {
 test "a field life that's too long to work with gets no time that's too short" with scenarios {
   with_tool(() => {
     expect_usage_error("--field-hours 1e308 --use-temp -257.7 --oven 105", "--field-hours")
+  })
+}
+
+const readings: Str = embed "../samples/readings.csv"
+
+test "a log of readings is fitted, and its ovens are timed" with scenarios {
+  with_tool(() => {
+    expect run_command(one_year, input: readings) == CommandResult {
+      stdout: """
+        Lines: 12 used, 0 rejected
+        Units: 54 failed, 1446 still running
+
+        Activation energy: 1.3310 eV (standard error 0.3414, 95% interval 0.6618 to 2.0002)
+        Weibull shape: 0.4955 (standard error 0.0863)
+
+        To cover 8760 field hours at 55 °C:
+        Oven °C  Acceleration  Minutes
+            105        504.43     1042
+            125       3925.07      134
+            150      38833.49       14
+
+        """,
+    }
+  })
+}
+
+test "readings mix with other lines, and one with no units has its oven timed" with scenarios {
+  log = """
+    150, 0.9, 0
+    150, 5.5, 0
+    150, 18, 0
+    150, 43, 0
+    150, 112, 45
+    110, 24, 0, 1 failed since 0
+    110, 24, 0, 2  failed  since  0
+    110, 72.5, 10, 1 failed since 24
+    110, 168, 0, 2 failed since 48
+    110, 168, 284, no failure
+    110, 168, 0, 0 failed since 72.5
+    135, 24, 0, 0 failed since 0
+    """
+
+  with_tool(() => {
+    expect run_command("--field-hours 720 --use-temp 40", input: log) == CommandResult {
+      stdout: """
+        Lines: 12 used, 0 rejected
+        Units: 11 failed, 339 still running
+
+        Activation energy: 1.4639 eV (standard error 0.6712, 95% interval 0.1484 to 2.7794)
+        Weibull shape: 0.4331 (standard error 0.1521)
+
+        To cover 720 field hours at 40 °C:
+        Oven °C  Acceleration  Minutes
+            110      20150.52        3
+            135     304597.12        1
+            150    1331970.91        1
+
+        """,
+    }
+  })
+}
+
+test "readings that are written wrongly are listed, and the rest are fitted" with scenarios {
+  log = """
+    oven, hours, still running, found
+    125, 24, 0, 4 failed since 0
+    125, 48, 0, 3 failed
+    125, 48, 0, 3 failed since 48
+    125, 48, 0, 3 failed since -1
+    125, 48, 0, 1.5 failed since 24
+    125, 48, 0, -3 failed since 24
+    125, 168, 290, 6 failed since 24
+    150, 24, 0, 13 failed since 0
+    150, 168, 270, 17 failed since 24
+    """
+
+  with_tool(() => {
+    run = run_command("", input: log)
+    expect run.exit_code == 1
+    expect run.stdout == """
+      Lines: 4 used, 6 rejected
+      Units: 40 failed, 560 still running
+
+      Activation energy: 1.4552 eV (standard error 0.5594, 95% interval 0.3589 to 2.5516)
+      Weibull shape: 0.4528 (standard error 0.0963)
+
+      """
+    expect run.stderr.lines()
+        .map(line => line.cut_text(" rejected: ").0.trim_prefix("burnin: line "))
+      == ["1", "3", "4", "5", "6", "7"]
   })
 }

@@ -12,3 +12,14 @@ test "the units still running are added up exactly, however many there are" {
   expect describe_log(log)
     == "Lines: 2 used, 0 rejected\nUnits: 2 failed, 18446744073709551614 still running\n"
 }
+
+test "the units that failed are added up exactly, however many there are" {
+  var log = FailureLog.new()
+  for _ in 0..2 {
+    log.add_line("125, 10, 0, 9223372036854775807 failed since 0")
+  }
+
+  log.add_line("125, 10, 3")
+  expect describe_log(log)
+    == "Lines: 3 used, 0 rejected\nUnits: 18446744073709551615 failed, 3 still running\n"
+}

@@ -6,6 +6,7 @@ import ./failure_log { Observation }
 import ./matrix { Vector }
 import ./newton { Point }
 import ./reading
+import ./separation
 import ./units { Energy }
 
 // Each error is one standard error.
@@ -49,7 +50,8 @@ pub fn fit(observations: [Observation]) -> Fit {
   // Each refusal is given only for its own reason.
   claim (fails :no_failures) == not has_failures(observations)
   claim (fails :one_temperature) == (has_failures(observations) and not has_two_ovens(observations))
-  claim (fails :unsettled) == (newton.find_peak returned none)
+  claim (fails :unsettled)
+    == (separation.has_no_peak returned true or newton.find_peak returned none)
   claim if fails :not_positive {
     any Model.new returned model {
       any newton.find_peak returned some(peak) { model.energy(Dual.variables(peak.at)).v < 0.00005 }
@@ -58,6 +60,7 @@ pub fn fit(observations: [Observation]) -> Fit {
 
   // A reading with no units mustn't even stretch the axes.
   model = Model.new(observations.filter(each => each.has_units()))
+  if separation.has_no_peak(observations) { fail Refusal.unsettled }
   peak = newton.find_peak(model.first_guess(), parameters => model.log_likelihood(parameters))
     else fail Refusal.unsettled
 

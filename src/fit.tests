@@ -1,5 +1,5 @@
 import random
-import ./failure_log { Count }
+import ./failure_log { Count, Reading }
 import ./units { Celsius, Hours }
 
 fn failures(oven: Celsius, times: [Hours]) -> List<Observation> {
@@ -280,4 +280,86 @@ expect fit(log_with_gap(0.0000137)).energy > 0.0
 
 fn log_with_gap(degrees: F64) -> List<Observation> {
   failures(125.0, [10.0, 70.0]) + failures(125.0 + degrees, [1.0, 7.0])
+}
+
+fn found(
+  oven: Celsius,
+  since: F64,
+  hours: Hours,
+  failed: Count,
+  running: Count,
+) -> List<Observation> {
+  [
+    Observation {
+      oven,
+      hours,
+      still_running: running,
+      finding: :reading(Reading { failed, since }),
+    },
+  ]
+}
+
+// Returns from 1 to a billion.
+fn any_count(edit rng: random.Rng) -> Count { 1 + rng.below(10.pow(rng.below(10))) }
+
+fn any_hours(edit rng: random.Rng) -> Hours { 10.0.pow(rng.float() * 5.0 - 1.0) }
+
+fn any_ovens(edit rng: random.Rng, count: Int) -> List<Celsius> {
+  List.filled_by(count, i => 85.0 + 20.0 * F64(i) + rng.float() * 19.0)
+}
+
+test "one reading since 0, at the same hour in every oven, doesn't settle" (seed: u32) {
+  var rng = random.new(seed), log = List<Observation>()
+  hours = any_hours(edit rng)
+  for oven in any_ovens(edit rng, each(2, 3, 5)) {
+    log += found(oven, 0.0, hours, any_count(edit rng), any_count(edit rng))
+  }
+
+  expect fit(log) fails :unsettled
+}
+
+test "two ovens with one reading each don't settle, at any hours" (seed: u32) {
+  var rng = random.new(seed), log = List<Observation>()
+  for oven in any_ovens(edit rng, 2) {
+    log += found(oven, 0.0, any_hours(edit rng), any_count(edit rng), any_count(edit rng))
+  }
+
+  expect fit(log) fails :unsettled
+}
+
+test "failures that are all at the first reading, or all at the last, don't settle" (seed: u32) {
+  var rng = random.new(seed), log = List<Observation>()
+  hours = [0.0, 24.0, 48.0, 168.0]
+  failing = each(1, 3)
+  for oven in any_ovens(edit rng, each(2, 3)) {
+    for i in 1..=3 {
+      failed = if i == failing { any_count(edit rng) } else { 0 }
+      running = if i == 3 or rng.below(2) == 0 { any_count(edit rng) } else { 0 }
+      log += found(oven, hours[i - 1], hours[i], failed, running)
+    }
+  }
+
+  expect fit(log) fails :unsettled
+}
+
+test "two ovens don't settle if one had lost every unit by its first reading" (seed: u32) {
+  var rng = random.new(seed)
+  (lost, other) = each((105.0, 150.0), (150.0, 105.0))
+  log = found(lost, 0.0, any_hours(edit rng), any_count(edit rng), 0)
+    + found(lost, 1e4, 2e4, 0, 0)
+    + found(other, 0.0, 24.0, any_count(edit rng), 0)
+    + found(other, 24.0, 168.0, any_count(edit rng), any_count(edit rng))
+  expect fit(log) fails :unsettled
+}
+
+test "a third oven that lost every unit at once leaves the fit to the other two" {
+  log = log_with_energy(0.7, 150.0)
+  expect (fit(log + found(each(400.0, 1e300), 0.0, 1e300, 50, 0)).energy - 0.7).abs() < 1e-7
+}
+
+test "a reading with 0 failed is no failure at that temperature" {
+  expect fit(found(105.0, 0.0, 24.0, 0, each(0, 9))) fails :no_failures
+  expect fit(
+    found(105.0, 0.0, 168.0, 0, 200) + found(150.0, 24.0, 168.0, 5, 189)
+  ) fails :one_temperature
 }

@@ -23,14 +23,18 @@ pub table Refusal | message: Str {
 // of exactly zero as positive.
 const least_positive_energy = 0.00005
 
+// Readings can put the peak at a shape of exactly zero, so the shape has the same margin. Rounding
+// error grows with a shape's standard error, so the margin does too once that's above 1.
+const least_positive_shape = 0.00005
+
 // Failures whose coldness differs by no more than this, which is 0.000014 °C at 125 °C, are at one
 // temperature. The energy's rounding error grows as the gap shrinks, and has to stay in the margin
 // above.
 const coldness_tolerance = 1e-6
 
 pub fn fit(observations: [Observation]) -> Fit {
-  // The claims write the limit out, so that changing `least_positive_energy` breaks one of them.
-  claim if succeeds { result.energy >= 0.00005 }
+  // The claims write the limits out, so that changing a constant above breaks one of them.
+  claim if succeeds { result.energy >= 0.00005 and result.shape >= 0.00005 }
 
   // The model is of all the log's units, and a fit is what it gives at a point that has settled.
   claim before Model.new(modeled) {
@@ -51,7 +55,9 @@ pub fn fit(observations: [Observation]) -> Fit {
   claim (fails :no_failures) == not has_failures(observations)
   claim (fails :one_temperature) == (has_failures(observations) and not has_two_ovens(observations))
   claim (fails :unsettled)
-    == (separation.has_no_peak returned true or newton.find_peak returned none)
+    == (separation.has_no_peak returned true
+      or newton.find_peak returned none
+      or is_above_zero returned false)
   claim if fails :not_positive {
     any Model.new returned model {
       any newton.find_peak returned some(peak) { model.energy(Dual.variables(peak.at)).v < 0.00005 }
@@ -67,13 +73,21 @@ pub fn fit(observations: [Observation]) -> Fit {
   parameters = Dual.variables(peak.at)
   energy = model.energy(parameters)
   shape = model.shape(parameters)
+  shape_error = standard_error(peak, shape.d)
+  if not is_above_zero(shape.v, shape_error) { fail Refusal.unsettled }
   if energy.v < least_positive_energy { fail Refusal.not_positive }
   Fit {
     energy: Energy.of(energy.v) else panic("the energy at a peak is finite"),
     energy_error: standard_error(peak, energy.d),
     shape: shape.v,
-    shape_error: standard_error(peak, shape.d),
+    shape_error,
   }
+}
+
+fn is_above_zero(shape: F64, error: F64) -> Bool {
+  claim result == (shape >= 0.00005 and shape >= 0.00005 * error)
+
+  shape >= least_positive_shape and shape >= least_positive_shape * error
 }
 
 spec fn has_failures(observations: [Observation]) -> Bool {

@@ -363,3 +363,39 @@ test "a reading with 0 failed is no failure at that temperature" {
     found(105.0, 0.0, 168.0, 0, 200) + found(150.0, 24.0, 168.0, 5, 189)
   ) fails :one_temperature
 }
+
+// In each oven, one group is read once at 24 hours, and another once at a later hour. The same
+// share of both has failed, but for `extra` more failures per thousand units at the later hour.
+fn two_groups(edit rng: random.Rng, later: Hours, extra: Int) -> List<Observation> {
+  var log = List<Observation>(), failed = 10
+  size = 10.pow(rng.below(7))
+
+  // If this ratio varied, an oven that's off the Arrhenius line would pass for an effect of time.
+  later_size = size * (1 + rng.below(5))
+  for oven in any_ovens(edit rng, 2 + rng.below(2)) {
+    failed += 10 + rng.below(300)
+    log += found(oven, 0.0, 24.0, failed * size, (1000 - failed) * size)
+    log += found(
+      oven,
+      0.0,
+      later,
+      (failed + extra) * later_size,
+      (1000 - failed - extra) * later_size,
+    )
+  }
+
+  log
+}
+
+test "a peak at a shape of zero or less doesn't settle, whatever the rounding" (seed: u32) {
+  var rng = random.new(seed)
+  extra = each(0, -5)
+  for digits in -3..=14 {
+    expect fit(two_groups(edit rng, 24.0 + 10.0.powi(-digits), extra)) fails :unsettled
+  }
+}
+
+test "readings since 0 are fitted if more had failed at the later hour" (seed: u32) {
+  var rng = random.new(seed)
+  expect fit(two_groups(edit rng, 168.0, each(1, 50))).shape > 0.0005
+}

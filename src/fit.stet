@@ -9,14 +9,17 @@ import ./reading
 import ./separation
 import ./units { Energy }
 
-// Each error is one standard error.
-pub data Fit { energy: Energy, energy_error: F64, shape: F64, shape_error: F64 }
+pub type GivenShape = F64 where 0.01 <= it <= 100.0, "has to be from 0.01 to 100"
 
-pub table Refusal | message: Str {
-  no_failures     | "the log has no failures to fit"
-  one_temperature | "a fit needs failures at two or more temperatures"
-  unsettled       | "the fit didn't settle. The log may need more failures, at different hours"
-  not_positive    | "the fitted activation energy isn't positive, so heat doesn't speed up failures"
+// Each error is one standard error. A shape that was given has none.
+pub data Fit { energy: Energy, energy_error: F64, shape: F64, shape_error: F64? }
+
+pub table Refusal    | message: Str {
+  no_failures        | "the log has no failures to fit"
+  one_temperature    | "a fit needs failures at two or more temperatures"
+  unsettled          | "the fit didn't settle. The log may need more failures, at different hours, or a known shape from --shape"
+  unsettled_at_shape | "the fit didn't settle at the given shape"
+  not_positive       | "the fitted activation energy isn't positive, so heat doesn't speed up failures"
 }
 
 // Anything less prints as 0.0000 eV. Without this margin, rounding error could pass off an energy
@@ -32,13 +35,21 @@ const least_positive_shape = 0.00005
 // above.
 const coldness_tolerance = 1e-6
 
-pub fn fit(observations: [Observation]) -> Fit {
+pub fn fit(observations: [Observation], given_shape: GivenShape? = none) -> Fit {
   // The claims write the limits out, so that changing a constant above breaks one of them.
   claim if succeeds { result.energy >= 0.00005 and result.shape >= 0.00005 }
 
+  // A shape that's given is the fit's shape, and no other is passed off as given.
+  claim if succeeds {
+    match given_shape {
+      some(given) => result.shape == given and result.shape_error is none
+      none => result.shape_error is not none
+    }
+  }
+
   // The model is of all the log's units, and a fit is what it gives at a point that has settled.
-  claim before Model.new(modeled) {
-    identical(modeled, observations.filter(each => each.has_units()))
+  claim before Model.new(modeled, held) {
+    identical(modeled, observations.filter(each => each.has_units())) and held == given_shape
   }
 
   claim if succeeds {
@@ -54,7 +65,9 @@ pub fn fit(observations: [Observation]) -> Fit {
   // Each refusal is given only for its own reason.
   claim (fails :no_failures) == not has_failures(observations)
   claim (fails :one_temperature) == (has_failures(observations) and not has_two_ovens(observations))
-  claim (fails :unsettled)
+  claim if fails :unsettled { given_shape is none }
+  claim if fails :unsettled_at_shape { given_shape is not none }
+  claim (fails :unsettled or fails :unsettled_at_shape)
     == (separation.has_no_peak returned true
       or newton.find_peak returned none
       or is_above_zero returned false)
@@ -65,16 +78,16 @@ pub fn fit(observations: [Observation]) -> Fit {
   }
 
   // A reading with no units mustn't even stretch the axes.
-  model = Model.new(observations.filter(each => each.has_units()))
-  if separation.has_no_peak(observations) { fail Refusal.unsettled }
-  peak = newton.find_peak(model.first_guess(), parameters => model.log_likelihood(parameters))
-    else fail Refusal.unsettled
+  model = Model.new(observations.filter(each => each.has_units()), given_shape)
+  unsettled: Refusal = if given_shape is none { :unsettled } else { :unsettled_at_shape }
+  if separation.has_no_peak(observations, given_shape is not none) { fail unsettled }
+  peak = model.find_peak() else fail unsettled
 
   parameters = Dual.variables(peak.at)
   energy = model.energy(parameters)
   shape = model.shape(parameters)
-  shape_error = standard_error(peak, shape.d)
-  if not is_above_zero(shape.v, shape_error) { fail Refusal.unsettled }
+  shape_error: F64? = if given_shape is none { standard_error(peak, shape.d) } else { none }
+  if shape_error is some(error) and not is_above_zero(shape.v, error) { fail unsettled }
   if energy.v < least_positive_energy { fail Refusal.not_positive }
   Fit {
     energy: Energy.of(energy.v) else panic("the energy at a peak is finite"),
@@ -182,9 +195,9 @@ fn Sample.found_count(self) -> F64 { @found?.count else 0.0 }
 // The parameters are [time_slope, cold_slope, offset], and the log of a unit's cumulative hazard is
 // `time_slope * log_hours - cold_slope * coldness + offset`. In those terms the log-likelihood is
 // concave, so a peak that Newton's method finds is the only one.
-type Model { samples: List<Sample>, cold_axis: Axis, time_axis: Axis }
+type Model { samples: List<Sample>, cold_axis: Axis, time_axis: Axis, given_shape: GivenShape? }
 
-fn Model.new(observations: [Observation]) -> Model {
+fn Model.new(observations: [Observation], given_shape: GivenShape?) -> Model {
   // Every observation is in the model once, with its own temperature, hours, units and gap.
   claim if succeeds {
     result.samples.size == observations.size and every i, seen in observations {
@@ -218,7 +231,21 @@ fn Model.new(observations: [Observation]) -> Model {
     observations.map(each => each.hours.ln()),
   )
   samples = observations.map(each => Sample.new(each, cold_axis, time_axis))
-  Model { samples, cold_axis, time_axis }
+  Model { samples, cold_axis, time_axis, given_shape }
+}
+
+fn Model.find_peak(self) -> Point? {
+  shape = @given_shape
+    else return newton.find_peak(@first_guess(1.0), parameters => @log_likelihood(parameters))
+  @find_peak_at_slope(@first_guess(shape * @time_axis.span))
+}
+
+// Holds the time slope where it starts. The search has three parameters all the same, so the first
+// is cut off from the likelihood, and given a peak of its own.
+fn Model.find_peak_at_slope(self, start: Vector) -> Point? {
+  newton.find_peak(start, ([unused, cold_slope, offset]) => {
+    @log_likelihood([unused * 0.0 + start[0], cold_slope, offset]) - (unused - start[0]).powi(2)
+  })
 }
 
 // Leaves out a term that doesn't depend on the parameters.
@@ -250,13 +277,21 @@ fn Model.log_likelihood<T: Elementary>(self, parameters: [T; 3]) -> T {
 }
 
 // Temperature has no effect, and the offset predicts about as many failures as there were.
-fn Model.first_guess(self) -> Vector {
-  exposure = @samples.sum(sample => (sample.units + sample.found_count()) * sample.log_hours.exp())
+fn Model.first_guess(self, time_slope: F64) -> Vector {
+  exposure = @samples.sum(
+    sample => (sample.units + sample.found_count()) * (time_slope * sample.log_hours).exp()
+  )
   failed = @samples.sum(sample => sample.failures + sample.found_count())
-  [1.0, 0.0, (failed / exposure).ln()]
+  [time_slope, 0.0, (failed / exposure).ln()]
 }
 
-fn Model.shape<T: Elementary>(self, parameters: [T; 3]) -> T { parameters[0] / @time_axis.span }
+fn Model.shape<T: Elementary>(self, parameters: [T; 3]) -> T {
+  if @given_shape is some(shape) {
+    parameters[0] * 0.0 + shape
+  } else {
+    parameters[0] / @time_axis.span
+  }
+}
 
 fn Model.energy<T: Elementary>(self, parameters: [T; 3]) -> T {
   parameters[1] / @cold_axis.span / @shape(parameters)

@@ -10,6 +10,8 @@ fn survivors(oven: Celsius, hours: Hours, still_running: Count) -> List<Observat
   [Observation { oven, hours, still_running, finding: :no_failure }]
 }
 
+fn Fit.fitted_shape_error(self) -> F64 { @shape_error else panic("the shape was fitted") }
+
 // Nelson and Hahn's life test of motor insulation. The textbook fit has a slope of 9.72 against
 // 1000/T, which is 0.838 eV, and a scale of 0.325, which is a shape of 3.07.
 test "the classic motorette data gives the textbook fit" {
@@ -101,7 +103,7 @@ test "ovens with the same lives are refused, whichever way the rounding falls" (
 
 test "any log gives a refusal or a fit made of finite numbers" (observations: List<Observation>) {
   fitted = fit(observations) catch _ { return }
-  for number in [fitted.energy_error, fitted.shape, fitted.shape_error] {
+  for number in [fitted.energy_error, fitted.shape, fitted.fitted_shape_error()] {
     expect number.is_finite() and number > 0.0
   }
 }
@@ -156,7 +158,7 @@ test "the fit is the plain likelihood's peak, and its errors match that peak's w
     plain_log_likelihood(
       log,
       fitted.energy + a * fitted.energy_error,
-      fitted.shape + b * fitted.shape_error,
+      fitted.shape + b * fitted.fitted_shape_error(),
     )
   }))
 
@@ -350,6 +352,7 @@ test "two ovens don't settle if one had lost every unit by its first reading" (s
     + found(other, 0.0, 24.0, any_count(edit rng), 0)
     + found(other, 24.0, 168.0, any_count(edit rng), any_count(edit rng))
   expect fit(log) fails :unsettled
+  expect fit(log, each(0.01, 0.5, 100.0)) fails :unsettled_at_shape
 }
 
 test "a third oven that lost every unit at once leaves the fit to the other two" {
@@ -398,4 +401,21 @@ test "a peak at a shape of zero or less doesn't settle, whatever the rounding" (
 test "readings since 0 are fitted if more had failed at the later hour" (seed: u32) {
   var rng = random.new(seed)
   expect fit(two_groups(edit rng, 168.0, each(1, 50))).shape > 0.0005
+}
+
+test "holding the shape where it was fitted gives the same energy, and no wider error" (seed: u32) {
+  var rng = random.new(seed)
+  log = simulated_log(edit rng, 1.0, 0.5 + rng.float() * 2.0, 60, 2000.0)
+  free = fit(log)
+  held = fit(log, free.shape)
+  expect (held.energy - free.energy).abs() < 1e-7 and held.energy_error <= free.energy_error
+}
+
+test "a given shape lifts no other refusal" {
+  expect fit(survivors(100.0, 5.0, 9), 0.5) fails :no_failures
+  expect fit(
+    failures(125.0, [1.0]) + survivors(100.0, 5.0, 9) + survivors(150.0, 5.0, 9),
+    0.5,
+  ) fails :one_temperature
+  expect fit(log_with_energy(each(0.0, -0.7), 150.0), each(0.01, 1.0)) fails :not_positive
 }

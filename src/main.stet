@@ -2,7 +2,7 @@
 import cli
 import io
 import ./failure_log { FailureLog }
-import ./fit
+import ./fit { GivenShape }
 import ./oven { FieldHours, Requirement }
 import ./report
 import ./units { Celsius }
@@ -18,6 +18,9 @@ data Options {
   field_hours: FieldHours?,  // the field life to cover
   use_temp: Celsius?,        // the temperature in the field
   ovens: List<Celsius>,      // an oven setting to time (default: those in the log)
+  // hold the Weibull shape at S, from 0.01 to 100. Use it if every
+  // oven was read just once (default: fit the shape too)
+  shape: GivenShape?,
 }
   where (field_hours is none) == (use_temp is none), "--field-hours and --use-temp go together",
     ovens.is_empty() or use_temp is not none, "--oven needs --field-hours and --use-temp"
@@ -26,7 +29,8 @@ Options is cli.Cli {
   log as "LOG",
   field_hours as "--field-hours HOURS",
   use_temp as "--use-temp CELSIUS",
-  ovens as "--oven CELSIUS"
+  ovens as "--oven CELSIUS",
+  shape as "--shape S"
 }
 
 fn Options.requirement(self) -> Requirement? {
@@ -85,11 +89,12 @@ fn run(options: Options) -> Outcome {
   claim if succeeds { Stderr.write never returned :failed(_) }
   claim never uses Stderr except [complain]
 
-  // One log is read, the one that was named, and every used line of it is fitted.
+  // One log is read, the one that was named, and every used line of it is fitted, at any given
+  // shape.
   claim read_log(options.log) called
   claim read_log.calls.size == 1 and fit.fit.calls.size <= 1 and oven.schedule.calls.size <= 1
-  claim before fit.fit(fitting) {
-    any read_log returned log { identical(fitting, log.observations()) }
+  claim before fit.fit(fitting, shape) {
+    shape == options.shape and any read_log returned log { identical(fitting, log.observations()) }
   }
 
   // The times are for the unrounded energy, and the requirement and the ovens that were asked for.
@@ -141,7 +146,7 @@ fn run(options: Options) -> Outcome {
   io.write_stdout(report.describe_log(log))
 
   observations = log.observations()
-  fitted = fit.fit(observations) catch refusal {
+  fitted = fit.fit(observations, options.shape) catch refusal {
     complain(refusal.message)
     return :fit_refused
   }

@@ -336,3 +336,95 @@ test "readings that are written wrongly are listed, and the rest are fitted" wit
       == ["1", "3", "4", "5", "6", "7"]
   })
 }
+
+const read_once = """
+  105, 168, 990, 10 failed since 0
+  125, 168, 976, 24 failed since 0
+  150, 168, 941, 59 failed since 0
+  """
+
+fn expect_no_fit(arguments: Str, log: Str, units: Str, message: Str) {
+  run = run_command(arguments, input: log)
+  expect run.exit_code == 3 and run.stderr.contains(message)
+  expect run.stdout == "Lines: {log.lines().size} used, 0 rejected\nUnits: {units} still running\n"
+  expect run.stderr.contains("--shape")
+    == (message == "settle" and not arguments.contains("--shape"))
+}
+
+test "readings that can't be fitted are refused, with a hint if no shape was given" with scenarios {
+  all_at_first = """
+    105, 24, 0, 2 failed since 0
+    105, 168, 198, 0 failed since 24
+    150, 24, 0, 11 failed since 0
+    150, 168, 189, 0 failed since 24
+    """
+
+  one_oven = """
+    105, 168, 200, 0 failed since 0
+    150, 24, 0, 6 failed since 0
+    150, 168, 189, 5 failed since 24
+    """
+
+  all_lost = "105, 168, 200, 4 failed since 0\n150, 24, 0, 6 failed since 0\n"
+  with_tool(() => {
+    expect_no_fit(one_year, read_once, "93 failed, 2907", "settle")
+    expect_no_fit(one_year, all_at_first, "13 failed, 387", "settle")
+    expect_no_fit("--shape 0.5", one_oven, "11 failed, 389", "two or more")
+    expect_no_fit("{one_year} --shape 0.5", all_lost, "10 failed, 200", "settle")
+  })
+}
+
+test "a known shape gives one reading in each oven a fit, and the last one counts" with scenarios {
+  arguments = "{each("", "--shape 2 ")}{one_year} --oven 140 --oven 125 --shape 0.5"
+  with_tool(() => {
+    expect run_command(arguments, input: read_once) == CommandResult {
+      stdout: """
+        Lines: 3 used, 0 rejected
+        Units: 93 failed, 2907 still running
+
+        Activation energy: 1.0913 eV (standard error 0.1826, 95% interval 0.7335 to 1.4492)
+        Weibull shape: 0.5000 (given)
+
+        To cover 8760 field hours at 55 °C:
+        Oven °C  Acceleration  Minutes
+            125        884.64      595
+            140       2807.40      188
+
+        """,
+    }
+  })
+}
+
+test "a shape can be given for a log without readings" with scenarios {
+  log = "100, 100, 0\n100, 300, 8\n150, 10, 0\n150, 20, 0\n150, 40, 1\n"
+  with_tool(() => {
+    expect run_command("--field-hours 1000 --use-temp 55 --shape 1", input: log) == CommandResult {
+      stdout: """
+        Lines: 5 used, 0 rejected
+        Units: 5 failed, 9 still running
+
+        Activation energy: 0.9912 eV (standard error 0.2484, 95% interval 0.5043 to 1.4781)
+        Weibull shape: 1.0000 (given)
+
+        To cover 1000 field hours at 55 °C:
+        Oven °C  Acceleration  Minutes
+            100         68.52      876
+            150       2616.27       23
+
+        """,
+    }
+  })
+}
+
+test "a shape has to be from 0.01 to 100" with scenarios {
+  with_tool(() => {
+    for shape in ["0.0099", "100.01", "0", "-1", "nan", "inf", "half", "", "1 --shape 0"] {
+      expect_usage_error("--shape {shape}", "--shape")
+    }
+
+    for shape in ["0.0100", "100.0000"] {
+      run = run_command("--shape {shape}", input: read_once)
+      expect run.exit_code == 0 and run.stdout.ends_with("Weibull shape: {shape} (given)\n")
+    }
+  })
+}

@@ -20,10 +20,16 @@ pub fn describe_log(log: FailureLog) -> Text {
 
 pub fn describe_fit(fitted: Fit) -> Text {
   (low, high) = energy_interval(fitted)
+  shape_note = if fitted.shape_error is some(error) {
+    "standard error {error.to_fixed(4)}"
+  } else {
+    "given"
+  }
+
   "\nActivation energy: {fitted.energy.to_fixed(4)} eV"
     + " (standard error {fitted.energy_error.to_fixed(4)},"
     + " 95% interval {low.to_fixed(4)} to {high.to_fixed(4)})\n"
-    + "Weibull shape: {fitted.shape.to_fixed(4)} (standard error {fitted.shape_error.to_fixed(4)})\n"
+    + "Weibull shape: {fitted.shape.to_fixed(4)} ({shape_note})\n"
 }
 
 pub fn warning(fitted: Fit) -> Str? {

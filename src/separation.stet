@@ -13,7 +13,7 @@ type Mark { coldness: F64, log_hours: F64 }
 // A mark that's this close to a line is on it, so that rounding can't decide the side.
 const log_hours_tolerance = 1e-9
 
-pub fn has_no_peak(observations: [Observation]) -> Bool {
+pub fn has_no_peak(observations: [Observation], is_shape_given: Bool) -> Bool {
   // Failures at known hours don't level off like that, so the search can judge them alone.
   if not observations.any(each => each.finding is :reading(_) and each.failed() > 0) {
     return false
@@ -28,6 +28,7 @@ pub fn has_no_peak(observations: [Observation]) -> Bool {
 
   // The energy could rise or fall without end.
   if is_no_colder(failed, working) or is_no_colder(working, failed) { return true }
+  if is_shape_given { return false }
 
   // The shape could rise without end.
   if fits_line_between(working, failed) { return true }

@@ -26,11 +26,13 @@ fn GridLine.allows(self, slope: Int, tilt: Int, shift: Int) -> Bool {
 }
 
 // Tries every line through two points of the grid, in whole numbers.
-fn has_free_direction(lines: [GridLine]) -> Bool {
+fn has_free_direction(lines: [GridLine], is_shape_given: Bool) -> Bool {
   any slope in -3..=3 {
     any tilt in -3..=3 {
       any shift in -18..=18 {
-        (slope, tilt, shift) != (0, 0, 0) and lines.all(line => line.allows(slope, tilt, shift))
+        (slope, tilt, shift) != (0, 0, 0)
+          and (slope == 0 or not is_shape_given)
+          and lines.all(line => line.allows(slope, tilt, shift))
       }
     }
   }
@@ -52,6 +54,9 @@ test "a log has no peak just when some direction lowers no unit's chance" (seed:
       GridLine { cold: rng.below(4), time, running: rng.below(2), failed, since }
     })
 
-    expect has_no_peak(lines.map(line => line.observation())) == has_free_direction(lines)
+    for is_shape_given in [false, true] {
+      expect has_no_peak(lines.map(line => line.observation()), is_shape_given)
+        == has_free_direction(lines, is_shape_given)
+    }
   }
 }

@@ -54,7 +54,7 @@ pub fn fit(observations: [Observation], given_shape: GivenShape? = none) -> Fit 
 
   claim if succeeds {
     any Model.new returned model {
-      any newton.find_peak returned some(peak) {
+      any Model.find_peak returned some(peak) {
         newton.is_settled(peak)
           and result.energy == model.energy(Dual.variables(peak.at)).v
           and identical(result.shape, model.shape(Dual.variables(peak.at)).v)
@@ -69,11 +69,11 @@ pub fn fit(observations: [Observation], given_shape: GivenShape? = none) -> Fit 
   claim if fails :unsettled_at_shape { given_shape is not none }
   claim (fails :unsettled or fails :unsettled_at_shape)
     == (separation.has_no_peak returned true
-      or newton.find_peak returned none
+      or Model.find_peak returned none
       or is_above_zero returned false)
   claim if fails :not_positive {
     any Model.new returned model {
-      any newton.find_peak returned some(peak) { model.energy(Dual.variables(peak.at)).v < 0.00005 }
+      any Model.find_peak returned some(peak) { model.energy(Dual.variables(peak.at)).v < 0.00005 }
     }
   }
 
@@ -235,9 +235,29 @@ fn Model.new(observations: [Observation], given_shape: GivenShape?) -> Model {
 }
 
 fn Model.find_peak(self) -> Point? {
+  claim if result is some(peak) { newton.is_settled(peak) }
+
   shape = @given_shape
     else return newton.find_peak(@first_guess(1.0), parameters => @log_likelihood(parameters))
-  @find_peak_at_slope(@first_guess(shape * @time_axis.span))
+
+  // At a steep slope, the likelihood is all cliffs and plains except near its peak. So start at a
+  // gentle one, and follow the peak as the slope doubles. It moves in nearly a straight line.
+  var slope = shape * @time_axis.span, doublings = 0
+  while slope > 2.0 {
+    slope /= 2.0
+    doublings += 1
+  }
+
+  var peak = try @find_peak_at_slope(@first_guess(slope)), stride = [slope, 0.0, 0.0]
+  for _ in 0..doublings {
+    invariant newton.is_settled(peak)
+
+    next = try @find_peak_at_slope(matrix.add(peak.at, stride))
+    stride = matrix.scale(matrix.add(next.at, matrix.scale(peak.at, -1.0)), 2.0)
+    peak = next
+  }
+
+  peak
 }
 
 // Holds the time slope where it starts. The search has three parameters all the same, so the first

@@ -419,3 +419,27 @@ test "a given shape lifts no other refusal" {
   ) fails :one_temperature
   expect fit(log_with_energy(each(0.0, -0.7), 150.0), each(0.01, 1.0)) fails :not_positive
 }
+
+// Failures at known hours in two ovens are enough for a peak to exist at any shape.
+test "a log settles at any given shape, however badly that suits it" (seed: u32) {
+  var rng = random.new(seed), log = List<Observation>()
+  for oven in any_ovens(edit rng, 3) {
+    hours = any_hours(edit rng)
+    log += failures(oven, [any_hours(edit rng), any_hours(edit rng)])
+    log += found(oven, hours * rng.float(), hours, rng.below(20), rng.below(1000))
+  }
+
+  _ = fit(log, each(0.01, 3.0, 30.0, 100.0)) catch :not_positive { return }
+}
+
+// These figures are from a separate program, which worked to 60 digits.
+test "readings are fitted at the steepest shape that may be given" {
+  fitted = fit(
+    found(105.0, 0.0, 24.0, 3, 0)
+      + found(105.0, 24.0, 168.0, 2, 40)
+      + found(150.0, 0.0, 1.0, 9, 0)
+      + found(150.0, 1.0, 6.0, 11, 0),
+    100.0,
+  )
+  expect (fitted.energy - 1.5749609).abs() < 1e-7 and (fitted.energy_error - 0.0017186).abs() < 1e-7
+}

@@ -150,13 +150,14 @@ fn simulated_log(
 test "the fit is the plain likelihood's peak, and its errors match that peak's width" (seed: u32) {
   var rng = random.new(seed)
   log = simulated_log(edit rng, 0.8 + rng.float() * 0.4, 0.5 + rng.float() * 2.0, 60, 2000.0)
-  fitted = fit(log)
+  expect_peak(fit(log), (energy, shape) => plain_log_likelihood(log, energy, shape))
+}
 
+fn expect_peak(fitted: Fit, log_likelihood: fn(F64, F64) -> F64) {
   // The likelihood on a grid around the fit, whose spacing is a hundredth of a standard error.
   offsets = [-0.01, 0.0, 0.01]
   grid = offsets.map(a => offsets.map(b => {
-    plain_log_likelihood(
-      log,
+    log_likelihood(
       fitted.energy + a * fitted.energy_error,
       fitted.shape + b * fitted.fitted_shape_error(),
     )
@@ -442,4 +443,155 @@ test "readings are fitted at the steepest shape that may be given" {
     100.0,
   )
   expect (fitted.energy - 1.5749609).abs() < 1e-7 and (fitted.energy_error - 0.0017186).abs() < 1e-7
+}
+
+// Returns what readings at these hours would have shown of a simulated log, with a line for each.
+fn as_readings(log: [Observation], reading_hours: [Hours]) -> List<Observation> {
+  var readings = List<Observation>()
+  for oven in [100.0, 125.0, 150.0] {
+    lives = log.filter(line => line.oven == oven and line.finding is :failure)
+    var since = 0.0
+    for hours in reading_hours {
+      readings += found(oven, since, hours, lives.count(line => since < line.hours <= hours), 0)
+      since = hours
+    }
+  }
+
+  readings + log.filter(line => line.finding is :no_failure)
+}
+
+fn simulated_readings(edit rng: random.Rng) -> List<Observation> {
+  log = simulated_log(edit rng, 0.8 + rng.float() * 0.4, 0.5 + rng.float() * 2.0, 100, 2000.0)
+  as_readings(log, [100.0, 300.0, 1000.0, 2000.0])
+}
+
+// The plain model again, from the ticket's words. With readings the life scale has no closed form,
+// so this narrows in on the best one.
+fn plain_likelihood_of_readings(log: [Observation], energy: F64, shape: F64) -> F64 {
+  var low = 500.0, high = 2000.0
+  for _ in 0..60 {
+    (left, right) = (low + (high - low) / 3.0, high - (high - low) / 3.0)
+    if plain_at_life(log, energy, shape, left) < plain_at_life(log, energy, shape, right) {
+      low = left
+    } else {
+      high = right
+    }
+  }
+
+  plain_at_life(log, energy, shape, low)
+}
+
+fn plain_at_life(log: [Observation], energy: F64, shape: F64, life_at_125: F64) -> F64 {
+  log.sum(line => {
+    life =
+      life_at_125 * (energy / 8.617333262e-5 * (1.0 / (line.oven + 273.15) - 1.0 / 398.15)).exp()
+    aged = (line.hours / life).pow(shape)
+    of_failures = match line.finding {
+      :failure => (shape * aged / line.hours).ln() - aged
+      :reading(Reading { failed, since }) if failed > 0 =>
+        F64(failed) * ((-(since / life).pow(shape)).exp() - (-aged).exp()).ln()
+      :reading(_) | :no_failure => 0.0
+    }
+
+    of_failures - aged * F64(line.still_running)
+  })
+}
+
+test "readings are fitted at the plain likelihood's peak, with errors to match" (seed: u32) {
+  var rng = random.new(seed)
+  log = simulated_readings(edit rng) + failures(125.0, [700.0]) + found(125.0, 200.0, 900.0, 2, 3)
+  fitted = fit(log)
+  expect_peak(fitted, (energy, shape) => plain_likelihood_of_readings(log, energy, shape))
+
+  // At another shape, the energy is the peak of that slice, and its error is that slice's width.
+  held = fit(log, fitted.shape * 1.1)
+  [below, at, above] = [-0.01, 0.0, 0.01].map(offset => {
+    plain_likelihood_of_readings(log, held.energy + offset * held.energy_error, held.shape)
+  }) else panic("there are three offsets")
+
+  expect (above - below).abs() / 0.02 < 1e-4
+  expect ((2.0 * at - above - below) / 1e-4 - 1.0).abs() < 1e-3
+}
+
+test "about 95% of intervals hold the true energy, for early failures found at readings" {
+  var rng = random.new(1), hits = 0
+  for _ in 0..1000 {
+    fitted =
+      fit(as_readings(simulated_log(edit rng, 0.7, 0.5, 200, 168.0), [24.0, 48.0, 96.0, 168.0]))
+    if (fitted.energy - 0.7).abs() <= 1.96 * fitted.energy_error { hits += 1 }
+  }
+
+  expect 930 <= hits <= 970
+}
+
+fn expect_same_fit(a: Fit, b: Fit) {
+  expect (a.energy - b.energy).abs() < 1e-7 and (a.energy_error - b.energy_error).abs() < 1e-7
+  expect (a.shape - b.shape).abs() < 1e-7
+  expect ((a.shape_error else 0.0) - (b.shape_error else 0.0)).abs() < 1e-7
+}
+
+test "a very short gap gives the fit of failures at that hour" (seed: u32) {
+  var rng = random.new(seed)
+  log = simulated_log(edit rng, 1.0, 0.5 + rng.float() * 2.0, 30, 2000.0)
+  share = each(1.0 - 1e-9, 1.0 - 1e-13, 1.0.nextafter(0.0))
+  readings = log.flat_map(line => {
+    found(line.oven, line.hours * share, line.hours, line.failed(), line.still_running)
+  })
+
+  expect_same_fit(fit(readings), fit(log))
+}
+
+test "splitting readings and reordering lines leave the fit as it was" (seed: u32) {
+  var rng = random.new(seed), pieces = List<Observation>()
+  log = simulated_readings(edit rng) + found(125.0, 200.0, 900.0, 7, 30)
+  for line in log {
+    :reading(Reading { failed, since }) = line.finding else {
+      pieces.push(line)
+      continue
+    }
+
+    (some_failed, some_running) = (rng.below(failed + 1), rng.below(line.still_running + 1))
+    for _ in 0..some_failed { pieces += found(line.oven, since, line.hours, 1, 0) }
+    pieces += found(line.oven, since, line.hours, 0, some_running)
+    pieces += found(
+      line.oven,
+      since,
+      line.hours,
+      failed - some_failed,
+      line.still_running - some_running,
+    )
+  }
+
+  rng.shuffle(edit pieces)
+  shape: GivenShape? = each(none, 0.7)
+  expect_same_fit(fit(pieces, shape), fit(log, shape))
+}
+
+test "a reading with no units changes nothing, however far it is from the rest" (
+  oven: Celsius,
+  hours: Hours,
+) {
+  log = log_with_energy(0.7, 150.0) + found(125.0, 5.0, 50.0, 3, 2)
+  expect fit(found(oven, 0.0, hours, 0, 0) + log) == fit(log)
+}
+
+test "counts as large as they may be give the same energy as small ones in proportion" {
+  fits = [1, Int.max_value() / 200].map(times => {
+    fit(
+      found(105.0, 0.0, 24.0, 2 * times, 0)
+        + found(105.0, 24.0, 168.0, 3 * times, 200 * times)
+        + found(150.0, 0.0, 24.0, 150 * times, 0)
+        + found(150.0, 24.0, 168.0, 200 * times, 100 * times)
+    )
+  })
+
+  expect (fits[0].energy - fits[1].energy).abs() < 1e-7
+}
+
+test "any log gives a refusal or a finite fit at a given shape" (
+  observations: List<Observation>,
+  shape: GivenShape,
+) {
+  fitted = fit(observations, shape) catch _ { return }
+  expect fitted.energy_error.is_finite() and fitted.energy_error > 0.0
 }

@@ -5,6 +5,7 @@ import extra/dual { Dual, Elementary }
 import ./failure_log { Observation }
 import ./matrix { Vector }
 import ./newton { Point }
+import ./pool
 import ./reading
 import ./separation
 import ./units { Energy }
@@ -49,7 +50,7 @@ pub fn fit(observations: [Observation], given_shape: GivenShape? = none) -> Fit 
 
   // The model is of all the log's units, and a fit is what it gives at a point that has settled.
   claim before Model.new(modeled, held) {
-    identical(modeled, observations.filter(each => each.has_units())) and held == given_shape
+    identical(modeled, pool.pool(observations)) and held == given_shape
   }
 
   claim if succeeds {
@@ -77,10 +78,11 @@ pub fn fit(observations: [Observation], given_shape: GivenShape? = none) -> Fit 
     }
   }
 
-  // A reading with no units mustn't even stretch the axes.
-  model = Model.new(observations.filter(each => each.has_units()), given_shape)
+  check_failures(observations)
+  pooled = pool.pool(observations)
+  model = Model.new(pooled, given_shape)
   unsettled: Refusal = if given_shape is none { :unsettled } else { :unsettled_at_shape }
-  if separation.has_no_peak(observations, given_shape is not none) { fail unsettled }
+  if separation.has_no_peak(pooled, given_shape is not none) { fail unsettled }
   peak = model.find_peak() else fail unsettled
 
   parameters = Dual.variables(peak.at)
@@ -94,6 +96,15 @@ pub fn fit(observations: [Observation], given_shape: GivenShape? = none) -> Fit 
     energy_error: standard_error(peak, energy.d),
     shape: shape.v,
     shape_error,
+  }
+}
+
+fn check_failures(observations: [Observation]) {
+  failure_coldness =
+    observations.filter(each => each.failed() > 0).map(each => units.coldness(each.oven))
+  coldest = failure_coldness.max() else fail Refusal.no_failures
+  if failure_coldness.all(coldness => coldest <= coldness + coldness_tolerance) {
+    fail Refusal.one_temperature
   }
 }
 
@@ -199,31 +210,20 @@ type Model { samples: List<Sample>, cold_axis: Axis, time_axis: Axis, given_shap
 
 fn Model.new(observations: [Observation], given_shape: GivenShape?) -> Model {
   // Every observation is in the model once, with its own temperature, hours, units and gap.
-  claim if succeeds {
-    result.samples.size == observations.size and every i, seen in observations {
-      stands_for(result.samples[i], seen, result.cold_axis, result.time_axis)
-    }
+  claim result.samples.size == observations.size and every i, seen in observations {
+    stands_for(result.samples[i], seen, result.cold_axis, result.time_axis)
   }
 
   // The axes reach every observation. Far outside them, a step that's small enough to count as
   // settled could still change a unit's hazard many times over.
-  claim if succeeds {
-    every seen in observations {
-      result.cold_axis.reaches(units.coldness(seen.oven))
-        and result.time_axis.reaches(seen.hours.ln())
-    }
-  }
-
-  with_failures = observations.filter(each => each.failed() > 0)
-  failure_coldness = with_failures.map(each => units.coldness(each.oven))
-  coldest = failure_coldness.max() else fail Refusal.no_failures
-  if failure_coldness.all(coldness => coldest <= coldness + coldness_tolerance) {
-    fail Refusal.one_temperature
+  claim every seen in observations {
+    result.cold_axis.reaches(units.coldness(seen.oven))
+      and result.time_axis.reaches(seen.hours.ln())
   }
 
   // The failures set the center, since a far colder survivor would round their differences away.
   cold_axis = Axis.around(
-    mean(with_failures, each => units.coldness(each.oven)),
+    mean(observations.filter(each => each.failed() > 0), each => units.coldness(each.oven)),
     observations.map(each => units.coldness(each.oven)),
   )
   time_axis = Axis.around(

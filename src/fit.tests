@@ -564,7 +564,7 @@ test "splitting readings and reordering lines leave the fit as it was" (seed: u3
 
   rng.shuffle(edit pieces)
   shape: GivenShape? = each(none, 0.7)
-  expect_same_fit(fit(pieces, shape), fit(log, shape))
+  expect fit(pieces, shape) == fit(log, shape)
 }
 
 test "a reading with no units changes nothing, however far it is from the rest" (

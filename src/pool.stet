@@ -1,0 +1,50 @@
+// Puts a log of readings in one standard form, however its lines were split or ordered. The fit is
+// then the same to the last bit, so rounding can't settle one form of a log and not another.
+import ./failure_log { Observation, Reading }
+
+pub fn pool(observations: [Observation]) -> List<Observation> {
+  // A reading with no units mustn't affect the fit, and other logs are fitted as they're written.
+  lines = observations.filter(each => each.has_units())
+  if not lines.any(each => each.finding is :reading(_)) { return lines }
+
+  var parts = List<Observation>()
+  for line in lines {
+    if line.still_running > 0 { parts.push(Observation { ..line, finding: :no_failure }) }
+    if line.failed() > 0 { parts.push(Observation { ..line, still_running: 0 }) }
+  }
+
+  parts.sort_by(part => (part.oven, part.hours, rank(part)))
+  var pooled = List<Observation>()
+  for part in parts {
+    if pooled.last() is some(last) and join(last, part) is some(joined) {
+      pooled[pooled.size - 1] = joined
+    } else {
+      pooled.push(part)
+    }
+  }
+
+  pooled
+}
+
+// Orders the lines of one oven and hour. No reading is since a negative hour.
+fn rank(line: Observation) -> F64 {
+  match line.finding {
+    :failure => -2.0
+    :no_failure => -1.0
+    :reading(reading) => reading.since
+  }
+}
+
+// Returns one line that says what both do, if there is one.
+fn join(a: Observation, b: Observation) -> Observation? {
+  if a.oven != b.oven or a.hours != b.hours { return none }
+  still_running = try a.still_running.checked_add(b.still_running)
+  match (a.finding, b.finding) {
+    (:no_failure, :no_failure) => Observation { ..a, still_running }
+    (:reading(first), :reading(second)) if first.since == second.since => {
+      failed = try first.failed.checked_add(second.failed)
+      Observation { ..a, still_running, finding: :reading(Reading { ..first, failed }) }
+    }
+    else => none
+  }
+}

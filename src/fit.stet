@@ -243,7 +243,7 @@ fn Model.find_peak(self) -> Point? {
   // At a steep slope, the likelihood is all cliffs and plains except near its peak. So start at a
   // gentle one, and follow the peak as the slope doubles. It moves in nearly a straight line.
   var slope = shape * @time_axis.span, doublings = 0
-  while slope > 2.0 {
+  while slope > 8.0 {
     slope /= 2.0
     doublings += 1
   }

@@ -58,9 +58,18 @@ pub fn fit(observations: [Observation], given_shape: GivenShape? = none) -> Fit 
       any Model.find_peak returned some(peak) {
         newton.is_settled(peak)
           and result.energy == model.energy(Dual.variables(peak.at)).v
-          and identical(result.shape, model.shape(Dual.variables(peak.at)).v)
+          and identical(
+            result.shape,
+            given_shape else model.fitted_shape(Dual.variables(peak.at)).v,
+          )
       }
     }
+  }
+
+  // No fit is given unless the modeled log's layout was checked, and allows a peak.
+  claim if succeeds { separation.has_no_peak returned false }
+  claim before separation.has_no_peak(checked, is_shape_given) {
+    identical(checked, pool.pool(observations)) and is_shape_given == (given_shape is not none)
   }
 
   // Each refusal is given only for its own reason.
@@ -87,14 +96,14 @@ pub fn fit(observations: [Observation], given_shape: GivenShape? = none) -> Fit 
 
   parameters = Dual.variables(peak.at)
   energy = model.energy(parameters)
-  shape = model.shape(parameters)
+  shape = model.fitted_shape(parameters)
   shape_error: F64? = if given_shape is none { standard_error(peak, shape.d) } else { none }
   if shape_error is some(error) and not is_above_zero(shape.v, error) { fail unsettled }
   if energy.v < least_positive_energy { fail Refusal.not_positive }
   Fit {
     energy: Energy.of(energy.v) else panic("the energy at a peak is finite"),
     energy_error: standard_error(peak, energy.d),
-    shape: shape.v,
+    shape: given_shape else shape.v,
     shape_error,
   }
 }
@@ -209,6 +218,8 @@ fn Sample.found_count(self) -> F64 { @found?.count else 0.0 }
 type Model { samples: List<Sample>, cold_axis: Axis, time_axis: Axis, given_shape: GivenShape? }
 
 fn Model.new(observations: [Observation], given_shape: GivenShape?) -> Model {
+  claim result.given_shape == given_shape
+
   // Every observation is in the model once, with its own temperature, hours, units and gap.
   claim result.samples.size == observations.size and every i, seen in observations {
     stands_for(result.samples[i], seen, result.cold_axis, result.time_axis)
@@ -237,6 +248,12 @@ fn Model.new(observations: [Observation], given_shape: GivenShape?) -> Model {
 fn Model.find_peak(self) -> Point? {
   claim if result is some(peak) { newton.is_settled(peak) }
 
+  // The answer is a search's own, so there's none only if a search didn't settle.
+  claim (result is none) == (newton.find_peak returned none)
+  claim if result is some(peak) {
+    any newton.find_peak returned some(found) { identical(peak, found) }
+  }
+
   shape = @given_shape
     else return newton.find_peak(@first_guess(1.0), parameters => @log_likelihood(parameters))
 
@@ -250,7 +267,8 @@ fn Model.find_peak(self) -> Point? {
 
   var peak = try @find_peak_at_slope(@first_guess(slope)), stride = [slope, 0.0, 0.0]
   for _ in 0..doublings {
-    invariant newton.is_settled(peak)
+    invariant newton.is_settled(peak) and newton.find_peak never returned none
+    invariant any newton.find_peak returned some(found) { identical(peak, found) }
 
     next = try @find_peak_at_slope(matrix.add(peak.at, stride))
     stride = matrix.scale(matrix.add(next.at, matrix.scale(peak.at, -1.0)), 2.0)
@@ -305,14 +323,11 @@ fn Model.first_guess(self, time_slope: F64) -> Vector {
   [time_slope, 0.0, (failed / exposure).ln()]
 }
 
-fn Model.shape<T: Elementary>(self, parameters: [T; 3]) -> T {
-  if @given_shape is some(shape) {
-    parameters[0] * 0.0 + shape
-  } else {
-    parameters[0] / @time_axis.span
-  }
+fn Model.fitted_shape<T: Elementary>(self, parameters: [T; 3]) -> T {
+  parameters[0] / @time_axis.span
 }
 
 fn Model.energy<T: Elementary>(self, parameters: [T; 3]) -> T {
-  parameters[1] / @cold_axis.span / @shape(parameters)
+  slope = parameters[1] / @cold_axis.span
+  if @given_shape is some(shape) { slope / shape } else { slope / @fitted_shape(parameters) }
 }

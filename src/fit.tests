@@ -595,3 +595,13 @@ test "any log gives a refusal or a finite fit at a given shape" (
   fitted = fit(observations, shape) catch _ { return }
   expect fitted.energy_error.is_finite() and fitted.energy_error > 0.0
 }
+
+test "a unit that was too cold to age leaves a fit of readings as it was" {
+  log = found(105.0, 0.0, 24.0, 2, 0)
+    + found(105.0, 24.0, 168.0, 3, 200)
+    + found(150.0, 0.0, 24.0, 15, 0)
+    + found(150.0, 24.0, 168.0, 20, 100)
+  cold = found(each(-200.0, -273.0, -273.149999, -273.14999999999), 0.0, each(1.0, 500.0), 0, 1)
+  shape: GivenShape? = each(none, 0.01, 0.5, 10.0)
+  expect (fit(log + cold, shape).energy - fit(log, shape).energy).abs() < 1e-6
+}

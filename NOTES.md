@@ -3,9 +3,13 @@
 ## Open questions
 1. **How close to zero may a fitted shape be?** A log of readings can peak at a shape of exactly
    zero, which rounding error could pass off as positive, with an enormous energy. So a shape below
-   0.00005, which would print as 0.0000, is reported as not settling.
+   0.00005, which would print as 0.0000, is reported as not settling. So is one below 0.00005 of its
+   own standard error.
 2. **Should a log without readings also be told about `--shape`?** It is, when it doesn't settle,
    since a known shape gives it a fit. Its output and its exit code are as they were.
+3. **Should a peak that's too flat to find be refused?** It's reported as not settling. For example,
+   at `--shape 100`, an oven whose units all failed in one long gap fits a wide range of energies
+   equally well, to more digits than a float has.
 
 ## Rules that must always hold
 1. An oven time covers the field life that I asked for, and one minute less wouldn't.
@@ -28,7 +32,9 @@
 - A log with no failures, or with failures at one temperature, is refused for that reason, and not
   as one that doesn't settle.
 - The message for a fit that doesn't settle suggests `--shape`, unless it was given.
-- A fit that hasn't settled after 100 Newton steps is reported as not settling.
+- A fit that hasn't settled after 100 Newton steps is reported as not settling. A large given shape
+  is reached by several searches, and each gets 100.
+- In deciding whether readings have a peak, hours within a billionth of each other count as the same.
 - If the energy is positive but its 95% interval reaches zero, the results are printed with a
   warning, and the exit code doesn't change.
 - Oven times use the energy and the acceleration before they're rounded for printing.
@@ -39,7 +45,8 @@
   with one or more spaces between them. A tab there makes it a rejected line.
 - A field life above 1e306 hours is a wrong command line.
 - An acceleration that's too large for a float is printed as `Infinity`, beside a time of 1 minute.
-- If `--field-hours`, `--use-temp` or `--shape` is given twice, the last one counts.
+- If `--field-hours`, `--use-temp` or `--shape` is given twice, the last one counts. An earlier one
+  that's out of range is ignored.
 - An oven that's cooler than the field is allowed, and gets a time longer than the field life.
 - Ovens are listed coolest first, and each only once. The log's ovens are those on its used lines,
   including any in which nothing failed.

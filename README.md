@@ -30,15 +30,58 @@ end. It stands for one failure, unless it says otherwise.
 | `125, 47.5, 0` | A unit failed after 47.5 hours, and the run went on. |
 | `150, 112, 189` | A unit failed after 112 hours, and the run ended there with 189 still running. |
 | `125, 168, 194, no failure` | The run was stopped after 168 hours, with 194 still running. |
+| `150, 48, 50, 6 failed since 24` | A reading: 6 units that worked at 24 hours were found failed at 48, and 50 others were taken out then, still running. |
 
 Count each surviving unit once, on the line where its run ends. Any other line, even a heading or a
 blank, is listed on standard error with its number, and the rest are still fitted.
 
+## Readings
+If boards are only tested at set hours, log each test as a reading. Logging its failures at the
+reading's own hour misleads the fit, and can halve the energy. This is the hottest oven of
+samples/readings.csv, which began with 500 units:
+
+    150, 24, 0, 15 failed since 0
+    150, 48, 50, 6 failed since 24
+    150, 96, 0, 7 failed since 48
+    150, 168, 413, 9 failed since 96
+
+The count is a whole number, zero or more. The earlier hour is zero or more, and below the line's
+hours. Each line stands alone, so gaps may overlap, and readings mix with other lines in any order.
+A reading with 0 failed is used, and its oven is timed, even if no unit was taken out.
+
+## A known shape
+One reading at the same hour in every oven can't tell the Weibull shape from the energy. If you know
+the shape from earlier lots, give it with `--shape`, from 0.01 to 100. It works on any log.
+
+    $ cat once.csv
+    105, 168, 990, 10 failed since 0
+    125, 168, 976, 24 failed since 0
+    150, 168, 941, 59 failed since 0
+    $ tmp/main once.csv --shape 0.5
+    Lines: 3 used, 0 rejected
+    Units: 93 failed, 2907 still running
+
+    Activation energy: 1.0913 eV (standard error 0.1826, 95% interval 0.7335 to 1.4492)
+    Weibull shape: 0.5000 (given)
+
+The standard error then takes the shape as exact.
+
+## Logs that can't be fitted
+A log whose likelihood has no single peak at a shape above zero is reported as not settling. These
+need `--shape`:
+- One reading since 0, at the same hour in every oven, or two ovens with one such reading each.
+- All ovens are read at the same hours, and every failure is found at the first reading, or every
+  failure at the last.
+
+Even `--shape` doesn't help two ovens, in one of which every unit had failed by its first reading,
+or a log whose failures are all at one temperature.
+
 ## The model
-Lives are Weibull, with one shape for all ovens and a scale that follows the Arrhenius law. Newton's
-method maximizes the likelihood, and the standard errors come from its curvature at the peak, so
-they're rough when there are few failures. The oven times use the best estimate of the energy, with
-no margin for its uncertainty.
+Lives are Weibull, with one shape for all ovens and a scale that follows the Arrhenius law. A
+failure at a reading counts as the chance of failing between its two hours. Newton's method
+maximizes the likelihood, and the standard errors come from its curvature at the peak, so they're
+rough when there are few failures. The oven times use the best estimate of the energy, with no
+margin for its uncertainty.
 
 ## Exit codes
 | Code | Meaning |
@@ -55,8 +98,9 @@ no margin for its uncertainty.
 | What's proved | Where the proof stops |
 |-|-|
 | A log that couldn't be read to its end isn't fitted. Each line is recorded once, as used or as rejected, and never as both. Each rejected line is reported, or else the exit code is 2, and no other line is listed as rejected. | Splitting the input into lines, reading a line's values and wording the report are only tested. |
-| Every used line goes into the model once, with its own temperature, hours and units, even if it repeats another. | The likelihood that's worked out from the model is only tested. |
-| A fit is refused only for the reason given: no failures, failures at one temperature, a search that didn't settle, or an energy below 0.00005 eV. A refused fit is reported with that reason, and prints no energy and no times. | It isn't proved that the search ever settles. Failures within about 0.00001 °C of each other count as at one temperature. |
+| Every unit on a used line goes into the model once, with its own temperature and hours, and a reading's earlier hour, even if the line repeats another. | Turning a reading's two hours into a gap, and the likelihood that's worked out from the model, are only tested. |
+| A shape that you gave is the fit's shape, and only then is it marked as given. No fit has a shape below 0.00005. | Reading the option, holding the search at that shape and printing it are only tested. |
+| A fit is refused only for the reason given: no failures, failures at one temperature, not settling, or an energy below 0.00005 eV. A refused fit is reported with that reason, and prints no energy and no times. | Not settling means that the readings' layout was judged to allow no peak, a search didn't settle, or the shape was too close to zero. That judgment is only tested, and it isn't proved that the search ever settles. Failures within about 0.00001 °C of each other count as at one temperature. |
 | Each oven time is the smallest whole number of minutes that covers the field hours, for the unrounded energy. A time is left out only if 2^53 minutes aren't enough. | That's at the acceleration factor that was computed. That it matches the Arrhenius formula is only tested. One below about 1e-308 rounds to zero, so that oven gets no time even for a field life under 1e-294 hours. |
 | For the same energy and requirement, a hotter oven never gets a longer time than a cooler one. An oven that's no hotter than the field never gets less time than the field life itself. | |
 | The table has each oven that you named, or else each oven on a used line, even one with only survivors. Each is there once, coolest first, with its own minutes in full. | Reading the options, printing the acceleration and laying out the table are only tested. |
@@ -64,16 +108,26 @@ no margin for its uncertainty.
 | A fit whose 95% interval reaches zero comes with a warning, or else the exit code is 2. | Working out the interval is only tested. |
 | The exit codes are as above. In particular, 0 and 1 mean that all the results were printed, and 3 and 4 are given even if lines were rejected. | The code for a wrong command line is only tested. |
 
-**Checked on every run:** a fit is only given if its energy is at least 0.00005 eV, the likelihood
-curves down in every direction there, and one more Newton step would barely move it. It's proved
-that no fit is printed without those checks. That they're made on the model's likelihood and no
-other function is only tested, as are the derivatives and the equation solver that they rely on.
+**Checked on every run:** a fit is only given if its energy is at least 0.00005 eV, its shape is
+above zero, the layout of any readings allows a peak, the likelihood curves down in every direction
+there, and one more Newton step would barely move it. It's proved that no fit is printed without
+those checks. That they're made on the model's likelihood and no other function is only tested, as
+are the derivatives and the equation solver that they rely on.
 
 **Only tested,** besides the right-hand column above:
 - The fit and its errors, against a textbook data set, a plain version of the model and simulated
-  ovens.
+  ovens, with and without readings, and at a given shape.
+- That readings with no single peak at a shape above zero are refused. The check of their layout is
+  compared with a search of every direction, on small logs.
+- That splitting or reordering readings leaves the fit the same, and that a very short gap gives
+  the fit of failures at that hour.
 - That a log with no scatter at all in its lives doesn't settle, and that a search gets just 100 steps.
 - That a log with a peak does settle, even a lopsided one, one with almost no scatter or one whose
   ovens are a small fraction of a degree apart. One with so little scatter that its shape would be
-  above about 50,000 may still be reported as not settling.
+  above about 50,000 may still be reported as not settling. So may readings whose peak is too flat
+  to find: when they barely tell the shape or the energy, when their counts differ a trillionfold,
+  or when a given shape of 10 or more suits them very badly.
 - A log of a million lines, which takes about a second, or five if the fit doesn't settle.
+- A million readings. They take under a second if they share a few hours, and about four if each has
+  its own. With a large `--shape`, those can take half a minute, and a search that doesn't settle
+  longer.

@@ -8,12 +8,17 @@ import ./report
 import ./units { Celsius }
 
 // Fits an activation energy to a log of burn-in failures, and says how many minutes each oven must
-// run to cover a field life.
+// run to cover a field life. A log of failures that were found at readings looks like this:
+//   105, 24, 0, 2 failed since 0
+//   105, 168, 495, 3 failed since 24
+//   150, 24, 0, 15 failed since 0
+//   150, 168, 463, 22 failed since 24
 data Options {
   // lines of "°C, hours, units still running", each a failure
   // unless it ends in ", no failure" or is a reading. The reading
   // "150, 48, 50, 6 failed since 24" found 6 units failed at 48
-  // hours that had worked at 24 (default: standard input)
+  // hours that had worked at 24, and took out 50 still running
+  // (default: standard input)
   log: cli.FileOrDash?,
   field_hours: FieldHours?,  // the field life to cover
   use_temp: Celsius?,        // the temperature in the field

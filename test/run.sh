@@ -43,3 +43,9 @@ fi
 
 expect_exit 0 "$PROGRAM" --help
 expect_text out usage
+expect_text out '--shape S'
+
+# The help's sample log can be fitted as it stands.
+grep '^ *1[0-9, ]*failed since [0-9]*$' out > sample.csv
+expect_exit 0 "$PROGRAM" sample.csv
+expect_text out 'Lines: 4 used, 0 rejected'

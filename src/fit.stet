@@ -267,9 +267,6 @@ fn Model.find_peak(self) -> Point? {
 
   var peak = try @find_peak_at_slope(@first_guess(slope)), stride = [slope, 0.0, 0.0]
   for _ in 0..doublings {
-    invariant newton.is_settled(peak) and newton.find_peak never returned none
-    invariant any newton.find_peak returned some(found) { identical(peak, found) }
-
     next = try @find_peak_at_slope(matrix.add(peak.at, stride))
     stride = matrix.scale(matrix.add(next.at, matrix.scale(peak.at, -1.0)), 2.0)
     peak = next

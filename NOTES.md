@@ -46,7 +46,7 @@
 - A field life above 1e306 hours is a wrong command line.
 - An acceleration that's too large for a float is printed as `Infinity`, beside a time of 1 minute.
 - If `--field-hours`, `--use-temp` or `--shape` is given twice, the last one counts. An earlier one
-  that's out of range is ignored.
+  is ignored, even if its value is wrong.
 - An oven that's cooler than the field is allowed, and gets a time longer than the field life.
 - Ovens are listed coolest first, and each only once. The log's ovens are those on its used lines,
   including any in which nothing failed.

@@ -126,7 +126,8 @@ are the derivatives and the equation solver that they rely on.
   ovens are a small fraction of a degree apart. One with so little scatter that its shape would be
   above about 50,000 may still be reported as not settling. So may readings whose peak is too flat
   to find: when they barely tell the shape or the energy, when their counts differ a trillionfold,
-  or when a given shape of 10 or more suits them very badly.
+  or when a given shape of 10 or more suits them very badly. Near that limit, a standard error of
+  thousands of eV can be off in its fourth digit.
 - A log of a million lines, which takes about a second, or five if the fit doesn't settle.
 - A million readings. They take under a second if they share a few hours, and about four if each has
   its own. With a large `--shape`, those can take half a minute, and a search that doesn't settle

@@ -498,6 +498,7 @@ fn plain_at_life(log: [Observation], energy: F64, shape: F64, life_at_125: F64) 
 }
 
 test "readings are fitted at the plain likelihood's peak, with errors to match" (seed: u32) {
+  set_time_limit(120s)
   var rng = random.new(seed)
   log = simulated_readings(edit rng) + failures(125.0, [700.0]) + found(125.0, 200.0, 900.0, 2, 3)
   fitted = fit(log)

@@ -1,18 +1,15 @@
 # Notes
 
 ## Open questions
-1. **How close to zero may a fitted shape be?** A log of readings can peak at a shape of exactly
-   zero, which rounding error could pass off as positive, with an enormous energy. So a shape below
-   0.00005, which would print as 0.0000, is reported as not settling. So is one below 0.00005 of its
-   own standard error.
-2. **Should a log without readings also be told about `--shape`?** It is, when it doesn't settle,
-   since a known shape gives it a fit. Its output and its exit code are as they were.
-3. **Should a peak that's too flat to find be refused?** It's reported as not settling. For example,
-   at `--shape 100`, an oven whose units all failed in one long gap fits a wide range of energies
-   equally well, to more digits than a float has.
+1. **What if the energy less z standard errors isn't positive?** The ticket for `--confidence` would
+   time the ovens from it, which breaks rule 4, and rule 2 too if it's negative. So the counts and
+   the fit are printed, then a message in place of the whole table, and the exit code is 3. That
+   includes an oven at exactly the field's temperature, whose row would show that energy. If every
+   oven is cooler than the field, no row uses it, and the table is printed.
 
 ## Rules that must always hold
-1. An oven time covers the field life that I asked for, and one minute less wouldn't.
+1. An oven time covers the field life that I asked for, and one minute less wouldn't. At a
+   confidence, that's for the energy behind its row.
 2. A hotter oven never gets a longer time than a cooler one.
 3. Every line of my log is either used or reported as rejected with its number, and never both. A
    used line counts in the fit, even if it repeats another.
@@ -22,16 +19,21 @@
 7. A log whose likelihood has no single peak at a shape above zero never gets an energy or a time.
 8. Splitting a reading's units over several lines, or reordering lines, changes neither the counts
    of units nor the fit, beyond rounding.
+9. A time at a confidence is never shorter than that oven's time at a lower confidence, or with none.
 
 ## Other rules
 - An energy below 0.00005 eV, which would print as 0.0000, is refused as not positive. No larger
-  one is.
+  one is. That goes for the fitted energy, and for a bound on it at a confidence.
+- A fitted shape below 0.00005, or below 0.00005 of its own standard error, is reported as not
+  settling, since rounding error could pass off a shape of zero as positive.
+- A peak that's too flat to find is reported as not settling.
 - Failures at only one temperature are refused, even if other ovens have survivors, and even with
   `--shape`. They count as at one temperature if 1/kT differs by no more than 0.000001 per eV, which
   is 0.000014 °C at 125 °C. A reading with 0 failed is no failure.
 - A log with no failures, or with failures at one temperature, is refused for that reason, and not
   as one that doesn't settle.
-- The message for a fit that doesn't settle suggests `--shape`, unless it was given.
+- The message for a fit that doesn't settle suggests `--shape`, unless it was given. That goes for
+  any log, with or without readings.
 - A fit that hasn't settled after 100 Newton steps is reported as not settling. A large given shape
   is reached by several searches, and each gets 100.
 - In deciding whether readings have a peak, hours within a billionth of each other count as the same.
@@ -45,8 +47,10 @@
   with one or more spaces between them. A tab there makes it a rejected line.
 - A field life above 1e306 hours is a wrong command line.
 - An acceleration that's too large for a float is printed as `Infinity`, beside a time of 1 minute.
-- If `--field-hours`, `--use-temp` or `--shape` is given twice, the last one counts. An earlier one
-  is ignored, even if its value is wrong.
+- If `--field-hours`, `--use-temp`, `--shape` or `--confidence` is given twice, the last one counts.
+  An earlier one is ignored, even if its value is wrong.
+- At a confidence, an oven at exactly the field's temperature shows the lower energy, as a hotter
+  one does.
 - An oven that's cooler than the field is allowed, and gets a time longer than the field life.
 - Ovens are listed coolest first, and each only once. The log's ovens are those on its used lines,
   including any in which nothing failed.

@@ -25,7 +25,7 @@ pub table Refusal    | message: Str {
 
 // Anything less prints as 0.0000 eV. Without this margin, rounding error could pass off an energy
 // of exactly zero as positive.
-const least_positive_energy = 0.00005
+pub const least_positive_energy = 0.00005
 
 // Readings can put the peak at a shape of exactly zero, so the shape has the same margin. Rounding
 // error grows with a shape's standard error, so the margin does too once that's above 1.

@@ -47,6 +47,7 @@ table Outcome    | exit_code: u8 {
   lines_rejected | 1
   io_failed      | 2
   fit_refused    | 3
+  too_uncertain  | 3
   oven_too_slow  | 4
 }
 
@@ -80,10 +81,11 @@ fn run(options: Options) -> Outcome {
   // The outcome is the gravest thing that happened, so rejected lines never hide a missing result.
   claim if succeeds {
     match result {
-      :done => fit.fit returned _ and not has_untimed_oven() and not has_rejected_line()
-      :lines_rejected => fit.fit returned _ and not has_untimed_oven() and has_rejected_line()
+      :done => has_every_result() and not has_rejected_line()
+      :lines_rejected => has_every_result() and has_rejected_line()
       :io_failed => false
       :fit_refused => fit.fit failed _
+      :too_uncertain => oven.schedule failed _
       :oven_too_slow => has_untimed_oven()
     }
   }
@@ -102,9 +104,9 @@ fn run(options: Options) -> Outcome {
     shape == options.shape and any read_log returned log { identical(fitting, log.observations()) }
   }
 
-  // The times are for the unrounded energy, and the requirement and the ovens that were asked for.
-  claim before oven.schedule(energy, need, ovens) {
-    (any fit.fit returned fitted { energy == fitted.energy })
+  // The times are for the unrounded fit, and the requirement and the ovens that were asked for.
+  claim before oven.schedule(timed, need, ovens) {
+    (any fit.fit returned fitted { identical(timed, fitted) })
       and options.field_hours == need.field_hours
       and options.use_temp == need.use_temperature
       and any read_log returned log { are_ovens_asked_for(ovens, options, log) }
@@ -132,6 +134,7 @@ fn run(options: Options) -> Outcome {
 
   // A refusal is reported with its own reason, and a doubtful fit with its warning.
   claim after fit.fit failed refusal { complain(refusal.message) called }
+  claim after oven.schedule failed _ { complain(report.too_uncertain) called }
   claim if succeeds {
     after fit.fit returned fitted {
       if report.warning(fitted) is some(warning) { complain(warning) returned _ }
@@ -169,7 +172,11 @@ fn run(options: Options) -> Outcome {
       options.ovens
     }
 
-    runs = oven.schedule(fitted.energy, need, ovens)
+    runs = oven.schedule(fitted, need, ovens) catch _ {
+      complain(report.too_uncertain)
+      return :too_uncertain
+    }
+
     io.write_stdout(report.describe_schedule(need, runs))
     if runs.any(run => run.minutes is none) {
       complain(
@@ -203,12 +210,16 @@ spec fn has_printed_whole_report() -> Bool {
     (fit.fit failed _ and io.printed() == counts)
       or (any fit.fit returned fitted {
         with_fit = counts + report.describe_fit(fitted).bytes
-        (oven.schedule never called and io.printed() == with_fit)
+        (oven.schedule never returned _ and io.printed() == with_fit)
           or (any oven.schedule(_, need, _) returned runs {
             io.printed() == with_fit + report.describe_schedule(need, runs).bytes
           })
       })
   }
+}
+
+spec fn has_every_result() -> Bool {
+  fit.fit returned _ and oven.schedule never failed _ and not has_untimed_oven()
 }
 
 spec fn has_rejected_line() -> Bool {
@@ -234,7 +245,7 @@ fn main() -> u8 {
       :done => 0
       :lines_rejected => 1
       :io_failed => 2
-      :fit_refused => 3
+      :fit_refused | :too_uncertain => 3
       :oven_too_slow => 4
     }
   }

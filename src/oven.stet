@@ -1,42 +1,69 @@
 // Converts a required field life to minutes in an oven.
+import ./confidence { Confidence, energy_for }
+import ./fit { Fit }
 import ./growth
 import ./units { Celsius, Energy, coldness }
 
 // Much more than this would be too many minutes for a float to hold.
 pub type FieldHours = F64 where 0.0 < it <= 1e306, "has to be above zero, and at most 1e306"
 
-pub data Requirement { field_hours: FieldHours, use_temperature: Celsius }
+pub data Requirement {
+  field_hours: FieldHours,
+  use_temperature: Celsius,
+  confidence: Confidence? = none,
+}
 
 // Past this, a float can't tell one minute from the next.
 pub const max_minutes = 1 << 53
 
-pub data Run { oven: Celsius, acceleration: F64, minutes: Int? }
+pub data Run { oven: Celsius, energy: Energy, acceleration: F64, minutes: Int? }
+
+pub data TooUncertain {}
 
 // Returns a run for each different oven, coolest first.
-pub fn schedule(energy: Energy, need: Requirement, ovens: [Celsius]) -> List<Run> {
+pub fn schedule(fitted: Fit, need: Requirement, ovens: [Celsius]) -> List<Run> {
+  // It's refused only if one of these ovens has no energy to be timed from.
+  claim fails == any oven in ovens {
+    energy_for(fitted, need.confidence, need.use_temperature, oven) is none
+  }
+
   // No oven is left out, made up, repeated or out of order.
-  claim every oven in ovens {
-    any run in result { run.oven == oven }
+  claim if succeeds {
+    every oven in ovens {
+      any run in result { run.oven == oven }
+    }
   }
 
-  claim every run in result {
-    any oven in ovens { run.oven == oven }
+  claim if succeeds {
+    every run in result {
+      any oven in ovens { run.oven == oven }
+    }
   }
 
-  claim every i in 1..result.size { result[i - 1].oven < result[i].oven }
+  claim if succeeds {
+    every i in 1..result.size { result[i - 1].oven < result[i].oven }
+  }
 
-  // Each has its own time, beside the acceleration that the time was worked out from.
-  claim every run in result {
-    run.minutes == minutes_needed(energy, need, run.oven)
-      and run.acceleration == acceleration(energy, need.use_temperature, run.oven)
+  // Each has its own time, beside the energy and the acceleration that it was worked out from.
+  claim if succeeds {
+    every run in result {
+      energy_for(fitted, need.confidence, need.use_temperature, run.oven) == run.energy
+        and run.minutes == minutes_needed(run.energy, need, run.oven)
+        and run.acceleration == acceleration(run.energy, need.use_temperature, run.oven)
+    }
   }
 
   var settings = ovens.sorted_by(oven => oven)
   settings.dedup()
-  settings.map(oven => Run {
-    oven,
-    acceleration: acceleration(energy, need.use_temperature, oven),
-    minutes: minutes_needed(energy, need, oven),
+  settings.map(oven => {
+    energy = energy_for(fitted, need.confidence, need.use_temperature, oven)
+      else fail TooUncertain {}
+    Run {
+      oven,
+      energy,
+      acceleration: acceleration(energy, need.use_temperature, oven),
+      minutes: minutes_needed(energy, need, oven),
+    }
   })
 }
 

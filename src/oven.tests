@@ -2,6 +2,10 @@ fn at_55(field_hours: FieldHours) -> Requirement {
   Requirement { field_hours, use_temperature: 55.0 }
 }
 
+fn fit_of(energy: Energy, energy_error: F64 = 0.1) -> Fit {
+  Fit { energy, energy_error, shape: 1.0, shape_error: 0.1 }
+}
+
 // The handbook example: at 0.7 eV, an hour at 125 °C is worth about 78 at 55 °C.
 expect (acceleration(0.7, 55.0, 125.0) - 77.65).abs() < 0.01
 expect minutes_needed(0.7, at_55(8760.0), 125.0) == 6770
@@ -47,7 +51,7 @@ test "the acceleration is the textbook formula's, for any usual field and oven" 
 }
 
 test "a schedule has each oven once, coolest first" {
-  runs = schedule(0.7, at_55(8760.0), [125.0, 55.0, 125.0, -273.0])
+  runs = schedule(fit_of(0.7), at_55(8760.0), [125.0, 55.0, 125.0, -273.0])
   expect runs.map(run => (run.oven, run.minutes))
     == [(-273.0, none), (55.0, 525_600), (125.0, 6770)]
 }
@@ -57,7 +61,7 @@ test "a schedule of many ovens leaves none out, and never gives a hotter one lon
 ) {
   ovens: List<Celsius> = half_degrees.map(n => F64(n) / 2.0)
   expected = List.filled_by(256, n => F64(n - 128) / 2.0).filter(oven => ovens.has(oven))
-  runs = schedule(0.7, at_55(8760.0), ovens)
+  runs = schedule(fit_of(0.7), at_55(8760.0), ovens)
   expect runs.map(run => F64(run.oven)) == expected
   expect runs.map(run => run.minutes else panic("that's under the limit")).reversed().is_sorted()
 }
@@ -66,4 +70,39 @@ test "times are given all the way up to 2^53 minutes" {
   longest = 9_007_199_254_740_992.0 / 60.0
   expect minutes_needed(0.7, at_55(longest), 55.0) is some(minutes) and minutes > (1 << 53) - 3
   expect minutes_needed(0.7, at_55(longest + 1.0), 55.0) is none
+}
+
+fn year_at(level: Confidence?) -> Requirement { Requirement { ..at_55(8760.0), confidence: level } }
+
+test "a schedule is refused only if one of its ovens needs a bound that isn't positive" {
+  fitted = fit_of(0.7, 0.5)
+  expect schedule(fitted, year_at(:ninety), [20.0, 125.0]).size == 2
+  expect schedule(fitted, year_at(:ninety_five), [20.0, 54.9]).size == 2
+  expect schedule(fitted, year_at(:ninety_five), [20.0, each(55.0, 125.0)]) fails TooUncertain {}
+}
+
+// An oven with too many minutes to count is given the largest Int, so that it can be compared.
+fn times(fitted: Fit, level: Confidence?, ovens: [Celsius]) -> List<Int> {
+  schedule(fitted, year_at(level), ovens).map(run => run.minutes else Int.max_value())
+}
+
+test "more confidence never shortens a time, nor gives a hotter oven longer" (
+  energy_step: u8,
+  error_step: u8,
+  degrees: List<i8>,
+) {
+  fitted = fit_of(0.01 * (F64(energy_step) + 1.0), 0.004 * F64(error_step))
+  ovens: List<Celsius> = degrees.map(n => 55.0 + F64(n))
+  var before = times(fitted, none, ovens)
+  for level in Confidence.all {
+    if fitted.energy - level.errors * fitted.energy_error < 0.00005 and degrees.any(n => n >= 0) {
+      expect times(fitted, level, ovens) fails TooUncertain {}
+      continue
+    }
+
+    after = times(fitted, level, ovens)
+    expect after.reversed().is_sorted()
+    expect every i, minutes in before { after[i] >= minutes }
+    before = after
+  }
 }

@@ -7,6 +7,8 @@ import ./oven { Requirement, Run }
 // The number of standard errors on each side of a 95% interval.
 const errors_for_95_percent = 1.959964
 
+pub const too_uncertain = "the energy's lower bound isn't positive at this --confidence, so there are no oven times. The log may need more failures"
+
 pub fn describe_rejection(rejection: Rejection) -> Text {
   "line {rejection.line_number} rejected: {rejection.problem.message}"
 }

@@ -12,6 +12,19 @@ pub table Confidence | percent: Int | errors: F64 {
   ninety_nine        | 99           | 2.326348
 }
 
+pub Confidence is Shown {
+  fn text(self) -> Text { "{@percent}" }
+}
+
+pub Confidence is FromText {
+  misfit = "has to be 60, 80, 90, 95 or 99"
+
+  fn read(text: Str) -> Confidence? {
+    percent = try text.to_float()
+    Confidence.all.first_where(level => F64(level.percent) == percent)
+  }
+}
+
 // Returns the energy to time an oven from, or none if its bound isn't a positive number.
 pub fn energy_for(
   fitted: Fit,

@@ -1,6 +1,7 @@
 // The burnin command. Only this module reads and prints.
 import cli
 import io
+import ./confidence { Confidence }
 import ./failure_log { FailureLog }
 import ./fit { GivenShape }
 import ./oven { FieldHours, Requirement }
@@ -26,8 +27,15 @@ data Options {
   // hold the Weibull shape at S, from 0.01 to 100. Use it if every
   // oven was read just once (default: fit the shape too)
   shape: GivenShape?,
+  // give the times at P% confidence: 60, 80, 90, 95 or 99. They then
+  // come from a one-sided bound on the energy, which has to be
+  // positive (default: the fitted energy, with no margin)
+  confidence: Confidence?,
 }
-  where (field_hours is none) == (use_temp is none), "--field-hours and --use-temp go together",
+  // This rule is first so that its message names --confidence, even if the others are broken too.
+  where confidence is none or (field_hours is not none and use_temp is not none),
+    "--confidence needs --field-hours and --use-temp",
+    (field_hours is none) == (use_temp is none), "--field-hours and --use-temp go together",
     ovens.is_empty() or use_temp is not none, "--oven needs --field-hours and --use-temp"
 
 Options is cli.Cli {
@@ -35,11 +43,16 @@ Options is cli.Cli {
   field_hours as "--field-hours HOURS",
   use_temp as "--use-temp CELSIUS",
   ovens as "--oven CELSIUS",
-  shape as "--shape S"
+  shape as "--shape S",
+  confidence as "--confidence P"
 }
 
 fn Options.requirement(self) -> Requirement? {
-  Requirement { field_hours: try @field_hours, use_temperature: try @use_temp }
+  Requirement {
+    field_hours: try @field_hours,
+    use_temperature: try @use_temp,
+    confidence: @confidence,
+  }
 }
 
 table Outcome    | exit_code: u8 {
@@ -109,6 +122,7 @@ fn run(options: Options) -> Outcome {
     (any fit.fit returned fitted { identical(timed, fitted) })
       and options.field_hours == need.field_hours
       and options.use_temp == need.use_temperature
+      and options.confidence == need.confidence
       and any read_log returned log { are_ovens_asked_for(ovens, options, log) }
   }
 

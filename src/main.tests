@@ -14,7 +14,12 @@ const boards_fit = """
   """
 
 fn with_tool(scene: fn()) {
-  scenarios.run(main, autostart: false, files: [("boards.csv", boards)], scene)
+  scenarios.run(
+    main,
+    autostart: false,
+    files: [("boards.csv", boards), ("readings.csv", readings)],
+    scene,
+  )
 }
 
 test "the log comes from a file or from standard input" with scenarios {
@@ -249,16 +254,20 @@ test "a field life that's too long to work with gets no time that's too short" w
 
 const readings: Str = embed "../samples/readings.csv"
 
+const readings_fit = """
+  Lines: 12 used, 0 rejected
+  Units: 54 failed, 1446 still running
+
+  Activation energy: 1.3310 eV (standard error 0.3414, 95% interval 0.6618 to 2.0002)
+  Weibull shape: 0.4955 (standard error 0.0863)
+
+  """
+
 test "a log of readings is fitted, and its ovens are timed" with scenarios {
   with_tool(() => {
     expect run_command(one_year, input: readings) == CommandResult {
       stdout: """
-        Lines: 12 used, 0 rejected
-        Units: 54 failed, 1446 still running
-
-        Activation energy: 1.3310 eV (standard error 0.3414, 95% interval 0.6618 to 2.0002)
-        Weibull shape: 0.4955 (standard error 0.0863)
-
+        {readings_fit}
         To cover 8760 field hours at 55 °C:
         Oven °C  Acceleration  Minutes
             105        504.43     1042
@@ -426,5 +435,142 @@ test "a shape has to be from 0.01 to 100" with scenarios {
       run = run_command("--shape {shape}", input: read_once)
       expect run.exit_code == 0 and run.stdout.ends_with("Weibull shape: {shape} (given)\n")
     }
+  })
+}
+
+test "at a confidence, the table names it and shows the energy behind each row" with scenarios {
+  with_tool(() => {
+    expect run_command("readings.csv {one_year} --confidence 90") == CommandResult {
+      stdout: """
+        {readings_fit}
+        To cover 8760 field hours at 55 °C, with 90% confidence:
+        Oven °C  Energy eV  Acceleration  Minutes
+            105     0.8934         65.20     8062
+            125     0.8934        258.44     2034
+            150     0.8934       1203.60      437
+
+        """,
+    }
+
+    expect run_command("boards.csv {one_year} --confidence 60") == CommandResult {
+      stdout: """
+        {boards_fit}
+        To cover 8760 field hours at 55 °C, with 60% confidence:
+        Oven °C  Energy eV  Acceleration  Minutes
+            105     0.8744         59.66     8811
+            125     0.8744        229.64     2289
+            150     0.8744       1035.08      508
+
+        """,
+    }
+  })
+}
+
+test "a confidence works with a given shape, named ovens and a rejected line" with scenarios {
+  arguments = "--shape 0.5 --confidence 95 --field-hours 43800 --use-temp 40 --oven 140 --oven 115"
+  with_tool(() => {
+    expect run_command(arguments, input: "oven, hours, taken out, found\n{read_once}\n")
+      == CommandResult {
+        exit_code: 1,
+        stdout: """
+          Lines: 3 used, 1 rejected
+          Units: 93 failed, 2907 still running
+
+          Activation energy: 1.0913 eV (standard error 0.1826, 95% interval 0.7335 to 1.4492)
+          Weibull shape: 0.5000 (given)
+
+          To cover 43800 field hours at 40 °C, with 95% confidence:
+          Oven °C  Energy eV  Acceleration  Minutes
+              115     0.7910        288.30     9116
+              140     0.7910       1205.97     2180
+
+          """,
+        stderr: "burnin: line 1 rejected: {failure_log.Problem.bad_temperature.message}\n",
+      }
+  })
+}
+
+test "an oven that's cooler than the field is timed from the upper bound" with scenarios {
+  with_tool(() => {
+    expect run_command("readings.csv --field-hours 1000 --use-temp 125 --confidence 99")
+      == CommandResult {
+        stdout: """
+          {readings_fit}
+          To cover 1000 field hours at 125 °C, with 99% confidence:
+          Oven °C  Energy eV  Acceleration  Minutes
+              105     2.1253          0.04  1588365
+              125     0.5367          1.00    60000
+              150     0.5367          2.52    23813
+
+          """,
+      }
+  })
+}
+
+test "the last confidence counts" with scenarios {
+  arguments =
+    "--confidence {each("99", "50")} {one_year} --oven 135 --confidence {each("80", "80.0")}"
+  with_tool(() => {
+    expect run_command(arguments, input: readings) == CommandResult {
+      stdout: """
+        {readings_fit}
+        To cover 8760 field hours at 55 °C, with 80% confidence:
+        Oven °C  Energy eV  Acceleration  Minutes
+            135     1.0436       1385.46      380
+
+        """,
+    }
+  })
+}
+
+test "a log with no fit is refused in the same way at a confidence" with scenarios {
+  log = "125, 24, 0, 3 failed since 0\n125, 168, 190, 7 failed since 24\n"
+  with_tool(() => {
+    expect_no_fit("{one_year} --confidence 90", log, "10 failed, 190", "temperatures")
+  })
+}
+
+test "a confidence has to be one of the five, and needs a whole requirement" with scenarios {
+  with_tool(() => {
+    for level in ["0.9", "50", "90.5", "100", "-90", "90%", "ninety", "nan", "90 --confidence 0"] {
+      expect_usage_error(
+        "{one_year} --confidence {level}",
+        "--confidence has to be 60, 80, 90, 95 or 99",
+      )
+    }
+
+    expect_usage_error("{one_year} --confidence", "--confidence")
+    for others in ["", "--field-hours 10", "--use-temp 55", "--oven 125"] {
+      expect_usage_error("--confidence 90 {others}", "--confidence needs")
+    }
+  })
+}
+
+// At 99%, the energy of 0.9834 eV less 2.326348 errors of 0.4301 is below zero.
+test "a lower bound that isn't positive leaves the fit, but gives no table" with scenarios {
+  arguments = "{one_year} --confidence 99 {each("", "--oven 55", "--oven 40 --oven 125")}"
+  with_tool(() => {
+    message = "burnin: {report.too_uncertain}\n"
+    expect run_command("boards.csv {arguments}")
+      == CommandResult { exit_code: 3, stdout: boards_fit, stderr: message }
+    expect run_command(arguments, input: "\n{boards}") == CommandResult {
+      exit_code: 3,
+      stdout: boards_fit.replace("0 rejected", "1 rejected"),
+      stderr: "burnin: line 1 rejected: the line is blank\n{message}",
+    }
+  })
+}
+
+test "cooler ovens need no lower bound, but may need too many minutes" with scenarios {
+  with_tool(() => {
+    arguments = "boards.csv {one_year} --confidence 99 --oven 40"
+    run = run_command(arguments)
+    expect run.exit_code == 0 and run.stderr == ""
+    expect table_rows(run.stdout) == [["40", "1.9839", "0.03", "15140017"]]
+
+    with_cold_oven = run_command("{arguments} --oven -200")
+    expect with_cold_oven.exit_code == 4
+    expect table_rows(with_cold_oven.stdout)
+      == [["-200", "1.9839", "0.00", "too", "many"], ["40", "1.9839", "0.03", "15140017"]]
   })
 }

@@ -48,28 +48,43 @@ fn energy_interval(fitted: Fit) -> (F64, F64) {
 }
 
 pub fn describe_schedule(need: Requirement, runs: [Run]) -> Text {
-  // Below the heading, each run has a row with its own oven and its minutes in full.
+  // Below the heading, each run has a row with its own oven and its minutes in full. At a
+  // confidence, it has its own energy too.
   claim any unicode.format_table(rows, _) returned laid_out {
     result.ends_with(laid_out)
       and rows.size == runs.size + 1
-      and every i, run in runs { shows(rows[i + 1], run) }
+      and every i, run in runs { shows(rows[i + 1], run, need) }
   }
 
-  var rows: List<List<Text>> = [["Oven °C", "Acceleration", "Minutes"]]
+  var heading = "To cover {need.field_hours} field hours at {need.use_temperature} °C"
+  var titles: List<Text> = ["Oven °C", "Acceleration", "Minutes"]
+  if need.confidence is some(level) {
+    heading.add(", with {level.percent}% confidence")
+    titles.insert(1, "Energy eV")
+  }
+
+  var rows: List<List<Text>> = [titles]
   for done, run in runs {
-    invariant rows.size == done + 1 and every i in 0..done { shows(rows[i + 1], runs[i]) }
+    invariant rows.size == done + 1 and every i in 0..done { shows(rows[i + 1], runs[i], need) }
 
     minutes = if run.minutes is some(count) { "{count}" } else { "too many" }
-    rows.push(["{run.oven}", run.acceleration.to_fixed(2), minutes])
+    var row: List<Text> = ["{run.oven}", run.acceleration.to_fixed(2), minutes]
+    if need.confidence is not none { row.insert(1, run.energy.to_fixed(4)) }
+    rows.push(row)
   }
 
-  "\nTo cover {need.field_hours} field hours at {need.use_temperature} °C:\n"
-    + unicode.format_table(rows, [:right, :right, :right])
+  "\n{heading}:\n" + unicode.format_table(rows, titles.map(_ => unicode.Align.right))
 }
 
-spec fn shows(row: [Text], run: Run) -> Bool {
-  row.size == 3 and row[0] == "{run.oven}" and match run.minutes {
-    some(count) => row[2] == "{count}"
-    none => row[2] == "too many"
-  }
+spec fn shows(row: [Text], run: Run, need: Requirement) -> Bool {
+  (if need.confidence is none {
+    row.size == 3
+  } else {
+    row.size == 4 and row[1] == run.energy.to_fixed(4)
+  })
+    and row[0] == "{run.oven}"
+    and match run.minutes {
+      some(count) => row[row.size - 1] == "{count}"
+      none => row[row.size - 1] == "too many"
+    }
 }

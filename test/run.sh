@@ -44,6 +44,7 @@ fi
 expect_exit 0 "$PROGRAM" --help
 expect_text out usage
 expect_text out '--shape S'
+expect_text out '--confidence P'
 
 # The help's sample log can be fitted as it stands.
 grep '^ *1[0-9, ]*failed since [0-9]*$' out > sample.csv

@@ -39,6 +39,7 @@ const coldness_tolerance = 1e-6
 pub fn fit(observations: [Observation], given_shape: GivenShape? = none) -> Fit {
   // The claims write the limits out, so that changing a constant above breaks one of them.
   claim if succeeds { result.energy >= 0.00005 and result.shape >= 0.00005 }
+  claim if succeeds { not (result.energy_error < 0.0) }
 
   // A shape that's given is the fit's shape, and no other is passed off as given.
   claim if succeeds {

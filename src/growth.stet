@@ -49,6 +49,22 @@ proof fn compound_never_falls(a: F64, b: F64) {
   prove b * (a + 2.0) <= b * (b + 2.0)
 }
 
+pub proof fn exp_of_zero(x: F64) {
+  require x == 0.0
+
+  claim exp(x) == 1.0
+
+  gain_of_zero(x, squarings)
+}
+
+proof fn gain_of_zero(x: F64, halvings: Size) {
+  require x == 0.0
+
+  claim gain(x, halvings) == 0.0
+
+  if halvings > 0 { gain_of_zero(x / 2.0, halvings - 1) }
+}
+
 expect exp(0.0) == 1.0
 expect exp(each(710.0, F64.infinity())) == F64.infinity()
 expect exp(each(-750.0, -F64.infinity())) == 0.0

@@ -46,11 +46,7 @@ pub fn schedule(fitted: Fit, need: Requirement, ovens: [Celsius]) -> List<Run> {
 
   // Each has its own time, beside the energy and the acceleration that it was worked out from.
   claim if succeeds {
-    every run in result {
-      energy_for(fitted, need.confidence, need.use_temperature, run.oven) == run.energy
-        and run.minutes == minutes_needed(run.energy, need, run.oven)
-        and run.acceleration == acceleration(run.energy, need.use_temperature, run.oven)
-    }
+    every run in result { is_timed_from(fitted, need, run) }
   }
 
   var settings = ovens.sorted_by(oven => oven)
@@ -65,6 +61,12 @@ pub fn schedule(fitted: Fit, need: Requirement, ovens: [Celsius]) -> List<Run> {
       minutes: minutes_needed(energy, need, oven),
     }
   })
+}
+
+spec fn is_timed_from(fitted: Fit, need: Requirement, run: Run) -> Bool {
+  energy_for(fitted, need.confidence, need.use_temperature, run.oven) == run.energy
+    and run.minutes == minutes_needed(run.energy, need, run.oven)
+    and run.acceleration == acceleration(run.energy, need.use_temperature, run.oven)
 }
 
 // Returns how many field hours one hour in the oven is worth.
@@ -180,7 +182,74 @@ pub proof fn no_credit_without_heat(energy: Energy, need: Requirement, oven: Cel
   }
 
   hotter_is_never_slower(energy, need.use_temperature, oven, need.use_temperature)
-  prove acceleration(energy, need.use_temperature, need.use_temperature) == 1.0
+  field_is_not_accelerated(energy, need.use_temperature)
+}
+
+// The two ovens may be on opposite sides of the field's temperature, and so have different
+// energies.
+pub proof fn hotter_run_is_never_longer(fitted: Fit, need: Requirement, cooler: Run, hotter: Run) {
+  require is_timed_from(fitted, need, cooler), is_timed_from(fitted, need, hotter)
+  require cooler.oven <= hotter.oven
+
+  claim takes_no_longer(hotter, cooler)
+
+  field = need.use_temperature
+  if cooler.oven < field <= hotter.oven {
+    hotter_is_never_slower(cooler.energy, field, cooler.oven, field)
+    hotter_is_never_slower(hotter.energy, field, field, hotter.oven)
+    field_is_not_accelerated(cooler.energy, field)
+    field_is_not_accelerated(hotter.energy, field)
+  } else {
+    prove cooler.energy == hotter.energy
+    hotter_is_never_slower(hotter.energy, field, cooler.oven, hotter.oven)
+  }
+
+  faster_is_never_longer(need, cooler, hotter)
+}
+
+// `fit.fit` claims that its error isn't negative.
+pub proof fn more_confidence_is_never_shorter(
+  fitted: Fit,
+  need: Requirement,
+  higher: Confidence?,
+  run: Run,
+  safer: Run,
+) {
+  require not (fitted.energy_error < 0.0), confidence.is_no_higher(need.confidence, higher)
+  require is_timed_from(fitted, need, run), safer.oven == run.oven
+  require is_timed_from(fitted, Requirement { ..need, confidence: higher }, safer)
+
+  claim takes_no_longer(run, safer)
+
+  field = need.use_temperature
+  confidence.margin_never_shrinks(fitted, need.confidence, higher, field, run.oven)
+  margin_is_never_faster(run.energy, safer.energy, field, run.oven)
+  faster_is_never_longer(need, safer, run)
+}
+
+// A run with too many minutes to count is longer than any other.
+spec fn takes_no_longer(run: Run, other: Run) -> Bool {
+  if other.minutes is some(longer) {
+    run.minutes is some(shorter) and shorter <= longer
+  } else {
+    true
+  }
+}
+
+proof fn faster_is_never_longer(need: Requirement, slow: Run, fast: Run) {
+  require slow.minutes == minutes_needed(slow.energy, need, slow.oven)
+  require fast.minutes == minutes_needed(fast.energy, need, fast.oven)
+  require acceleration(slow.energy, need.use_temperature, slow.oven)
+    <= acceleration(fast.energy, need.use_temperature, fast.oven)
+
+  claim takes_no_longer(fast, slow)
+
+  if slow.minutes is some(minutes) {
+    slower = acceleration(slow.energy, need.use_temperature, slow.oven)
+    faster = acceleration(fast.energy, need.use_temperature, fast.oven)
+    prove F64(minutes) * slower <= F64(minutes) * faster
+    prove covers(minutes, fast.energy, need, fast.oven)
+  }
 }
 
 proof fn hotter_is_never_slower(energy: Energy, field: Celsius, cooler: Celsius, hotter: Celsius) {
@@ -194,4 +263,34 @@ proof fn hotter_is_never_slower(energy: Energy, field: Celsius, cooler: Celsius,
     energy * (coldness(field) - coldness(cooler)),
     energy * (coldness(field) - coldness(hotter)),
   )
+}
+
+proof fn field_is_not_accelerated(energy: Energy, field: Celsius) {
+  claim acceleration(energy, field, field) == 1.0
+
+  growth.exp_of_zero(energy * (coldness(field) - coldness(field)))
+}
+
+proof fn margin_is_never_faster(energy: Energy, safer: Energy, field: Celsius, oven: Celsius) {
+  require if oven < field { energy <= safer } else { safer <= energy }
+
+  claim acceleration(safer, field, oven) <= acceleration(energy, field, oven)
+
+  if oven < field {
+    units.hotter_is_never_colder(oven, field)
+  } else {
+    units.hotter_is_never_colder(field, oven)
+  }
+
+  gap = coldness(field) - coldness(oven)
+  product_never_rises(energy, safer, gap)
+  growth.exp_never_falls(safer * gap, energy * gap)
+}
+
+proof fn product_never_rises(from: Energy, to: Energy, gap: F64) {
+  require (from <= to and gap <= 0.0) or (to <= from and gap >= 0.0)
+
+  claim to * gap <= from * gap
+
+  if gap < 0.0 { prove to * gap <= from * gap } else if gap > 0.0 { prove to * gap <= from * gap }
 }

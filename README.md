@@ -21,6 +21,35 @@ Build it with `stet build`, which writes tmp/main. Then:
 It times the ovens in the log, unless you name others, as in `--oven 135 --oven 140`. Without
 `--field-hours` and `--use-temp`, it prints only the fit. Without a file, it reads standard input.
 
+## Times at a confidence
+The times above have no margin, so about half of such times are too short. To allow for the
+uncertainty in the energy, add `--confidence P`, with `--field-hours` and `--use-temp`. The counts
+and the fit are printed as before, and then:
+
+    $ tmp/main samples/readings.csv --field-hours 8760 --use-temp 55 --confidence 90
+    ...
+    To cover 8760 field hours at 55 °C, with 90% confidence:
+    Oven °C  Energy eV  Acceleration  Minutes
+        105     0.8934         65.20     8062
+        125     0.8934        258.44     2034
+        150     0.8934       1203.60      437
+
+Each row comes from a one-sided bound on the energy: the fitted energy less z standard errors, both
+unrounded. For an oven that's cooler than the field they're added, since that gives it the longer
+time. P has to be one of these:
+
+| P | 60 | 80 | 90 | 95 | 99 |
+|-|-|-|-|-|-|
+| z | 0.253347 | 0.841621 | 1.281552 | 1.644854 | 2.326348 |
+
+It works with readings, `--shape` and `--oven`. The bound is only as good as the standard error,
+which is rough when there are few failures, and takes a given shape as exact.
+
+If the lower bound isn't positive, the log doesn't show at that confidence that heat speeds up
+failures. You then get the fit, a message and exit code 3, but no table, unless every oven is cooler
+than the field. That happens to samples/boards.csv at 99%. Log more failures, or ask for less
+confidence.
+
 ## The log
 Each line has the oven's temperature in °C, the hours on test, and the units still running at the
 end. It stands for one failure, unless it says otherwise.
@@ -80,8 +109,8 @@ or a log whose failures are all at one temperature.
 Lives are Weibull, with one shape for all ovens and a scale that follows the Arrhenius law. A
 failure at a reading counts as the chance of failing between its two hours. Newton's method
 maximizes the likelihood, and the standard errors come from its curvature at the peak, so they're
-rough when there are few failures. The oven times use the best estimate of the energy, with no
-margin for its uncertainty.
+rough when there are few failures. Without `--confidence`, the oven times use the best estimate of
+the energy, with no margin for its uncertainty.
 
 ## Exit codes
 | Code | Meaning |
@@ -89,7 +118,7 @@ margin for its uncertainty.
 | 0 | Every line was used, and the results were printed. |
 | 1 | The results were printed, but some lines were rejected. |
 | 2 | The command line is wrong, or the log couldn't be read, or the output or a message couldn't be written. |
-| 3 | There's no fit: it didn't settle, its energy isn't positive, or the log doesn't have failures at two temperatures. |
+| 3 | There's no fit: it didn't settle, its energy isn't positive, or the log doesn't have failures at two temperatures. Or there's a fit but no table, since the energy's bound at `--confidence` isn't positive. |
 | 4 | An oven would need more than 2^53 minutes, so it has no time. |
 
 ## How far to trust it
@@ -101,10 +130,12 @@ margin for its uncertainty.
 | Every unit on a used line goes into the model once, with its own temperature and hours, and a reading's earlier hour, even if the line repeats another. | Turning a reading's two hours into a gap, and the likelihood that's worked out from the model, are only tested. |
 | A shape that you gave is the fit's shape, and only then is it marked as given. No fit has a shape below 0.00005. | Reading the option, holding the search at that shape and printing it are only tested. |
 | A fit is refused only for the reason given: no failures, failures at one temperature, not settling, or an energy below 0.00005 eV. A refused fit is reported with that reason, and prints no energy and no times. | Not settling means that the readings' layout was judged to allow no peak, a search didn't settle, or the shape was too close to zero. That judgment is only tested, and it isn't proved that the search ever settles. Failures within about 0.00001 °C of each other count as at one temperature. |
-| Each oven time is the smallest whole number of minutes that covers the field hours, for the unrounded energy. A time is left out only if 2^53 minutes aren't enough. | That's at the acceleration factor that was computed. That it matches the Arrhenius formula is only tested. One below about 1e-308 rounds to zero, so that oven gets no time even for a field life under 1e-294 hours. |
-| For the same energy and requirement, a hotter oven never gets a longer time than a cooler one. An oven that's no hotter than the field never gets less time than the field life itself. | |
-| The table has each oven that you named, or else each oven on a used line, even one with only survivors. Each is there once, coolest first, with its own minutes in full. | Reading the options, printing the acceleration and laying out the table are only tested. |
-| Unless reading or writing fails, the output is the counts, then any fit, then the table if there's a fit and you asked for one, and nothing else. | Adding up the counts, and the wording and rounding of the counts and the fit, are only tested. |
+| Each oven time is the smallest whole number of minutes that covers the field hours, for the unrounded energy or its bound. A row has no time only if 2^53 minutes aren't enough. | That's at the acceleration factor that was computed. That it matches the Arrhenius formula is only tested. One below about 1e-308 rounds to zero, so that oven gets no time even for a field life under 1e-294 hours. |
+| At a confidence, each oven is timed from the fitted energy less z standard errors, or plus them if it's cooler than the field. Without one, it's timed from the fitted energy. The table is refused exactly when one of its ovens has a bound that's below 0.00005 eV or isn't finite, and you're told so. | Reading the option and working out the standard error are only tested. It isn't proved that the bound holds the true energy P% of the time. |
+| For the same fit and requirement, a time at a confidence is never shorter than that oven's time at a lower confidence, or with none. | |
+| For the same fit, requirement and confidence, a hotter oven never gets a longer time than a cooler one, even if the field's temperature is between them. An oven that's no hotter than the field never gets less time than the field life itself. | |
+| The table has each oven that you named, or else each oven on a used line, even one with only survivors. Each is there once, coolest first, with its own minutes in full, and at a confidence its own energy. | Reading the options, printing the heading and the acceleration, and laying out the table are only tested. |
+| Unless reading or writing fails, the output is the counts, then any fit, then the table if there's a fit, you asked for one and it wasn't refused, and nothing else. | Adding up the counts, and the wording and rounding of the counts and the fit, are only tested. |
 | A fit whose 95% interval reaches zero comes with a warning, or else the exit code is 2. | Working out the interval is only tested. |
 | The exit codes are as above. In particular, 0 and 1 mean that all the results were printed, and 3 and 4 are given even if lines were rejected. | The code for a wrong command line is only tested. |
 

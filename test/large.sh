@@ -19,6 +19,11 @@ grep -q '^Activation energy: 0.7000 eV' out
 grep -q '^Weibull shape: 0.5000' out
 grep -q '^ *125  *77.65  *6770$' out
 
+# So many failures leave only a small margin, but it has to lengthen the time.
+"$PROGRAM" log.csv --field-hours 8760 --use-temp 55 --oven 125 --confidence 99 > out
+cat out
+tail -n 1 out | awk '{ exit !($1 == 125 && 0.69 < $2 && $2 < 0.7 && 6770 < $4 && $4 < 7200) }'
+
 # Spoil every tenth line. Each of those has to be listed once, by its number, and no other.
 awk '{ print NR % 10 ? $0 : "spoiled" }' log.csv > spoiled.csv
 code=0

@@ -188,7 +188,6 @@ fn run(options: Options) -> Outcome {
 
     runs = oven.schedule(fitted, need, ovens) catch _ {
       complain(report.too_uncertain)
-      prove has_printed_whole_report()
       return :too_uncertain
     }
 

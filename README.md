@@ -122,30 +122,39 @@ the energy, with no margin for its uncertainty.
 | 4 | An oven would need more than 2^53 minutes, so it has no time. |
 
 ## How far to trust it
+**The rules below are proved, but the fit's numbers aren't.** The likelihood, the energy and shape
+that come from it, their standard errors and the 95% interval are only tested. So are reading the
+command line and the log's text, adding up the counts, and printing the fit and the messages.
+
 **Proved,** in floating-point arithmetic as the program does it, for runs that don't crash:
 
 | What's proved | Where the proof stops |
 |-|-|
-| A log that couldn't be read to its end isn't fitted. Each line is recorded once, as used or as rejected, and never as both. Each rejected line is reported, or else the exit code is 2, and no other line is listed as rejected. | Splitting the input into lines, reading a line's values and wording the report are only tested. |
-| Every unit on a used line goes into the model once, with its own temperature and hours, and a reading's earlier hour, even if the line repeats another. | Turning a reading's two hours into a gap, and the likelihood that's worked out from the model, are only tested. |
-| A shape that you gave is the fit's shape, and only then is it marked as given. No fit has a shape below 0.00005. | Reading the option, holding the search at that shape and printing it are only tested. |
-| A fit is refused only for the reason given: no failures, failures at one temperature, not settling, or an energy below 0.00005 eV. A refused fit is reported with that reason, and prints no energy and no times. | Not settling means that the readings' layout was judged to allow no peak, a search didn't settle, or the shape was too close to zero. That judgment is only tested, and it isn't proved that the search ever settles. Failures within about 0.00001 °C of each other count as at one temperature. |
-| Each oven time is the smallest whole number of minutes that covers the field hours, for the unrounded energy or its bound. A row has no time only if 2^53 minutes aren't enough. | That's at the acceleration factor that was computed. That it matches the Arrhenius formula is only tested. One below about 1e-308 rounds to zero, so that oven gets no time even for a field life under 1e-294 hours. |
-| At a confidence, each oven is timed from the fitted energy less z standard errors, or plus them if it's cooler than the field. Without one, it's timed from the fitted energy. The table is refused exactly when one of its ovens has a bound that's below 0.00005 eV or isn't finite, and you're told so. | Reading the option and working out the standard error are only tested. It isn't proved that the bound holds the true energy P% of the time. |
+| If reading the log fails partway, nothing is fitted. | A log that was cut short beforehand is fitted as it stands, even if it ends in the middle of a number. |
+| Each line is either used or rejected, and never both. Every rejected line is reported, or else the exit code is 2. No other line is listed as rejected. | That good lines are used and bad ones rejected is only tested. |
+| Every unit on a used line goes into the model once, with its own temperature and hours, even if the line repeats another. So does a reading's earlier hour. | Converting the temperatures and hours to the model's scales is only tested. |
+| A shape that you gave is the fit's shape, and no other shape is marked as given. No fit has a shape below 0.00005. | That the energy is fitted at that shape is only tested. |
+| A fit is refused only for the reason given: no failures, failures at one temperature, not settling, or an energy below 0.00005 eV. You're told the reason, and get no energy and no times. | "Not settling" means that the program found no peak at a shape clearly above zero. The log may still have one. Failures within about 0.00001 °C of each other count as at one temperature. |
+| Each oven time is the smallest whole number of minutes that covers the field hours, at that row's unrounded acceleration. A row has no time only if 2^53 minutes aren't enough. | That the acceleration matches the Arrhenius formula is only tested. One below about 1e-308 counts as zero. |
+| At a confidence, each oven is timed from the fitted energy less z standard errors, or plus them if it's cooler than the field. Without one, it's timed from the fitted energy. | It isn't proved that times at P% confidence are long enough P% of the time. |
+| At a confidence, the table is refused exactly when one of its ovens would be timed from an energy that's below 0.00005 eV or isn't finite. You're told so. | |
 | For the same fit and requirement, a time at a confidence is never shorter than that oven's time at a lower confidence, or with none. | |
-| For the same fit, requirement and confidence, a hotter oven never gets a longer time than a cooler one, even if the field's temperature is between them. An oven that's no hotter than the field never gets less time than the field life itself. | |
-| The table has each oven that you named, or else each oven on a used line, even one with only survivors. Each is there once, coolest first, with its own minutes in full, and at a confidence its own energy. | Reading the options, printing the heading and the acceleration, and laying out the table are only tested. |
-| Unless reading or writing fails, the output is the counts, then any fit, then the table if there's a fit, you asked for one and it wasn't refused, and nothing else. | Adding up the counts, and the wording and rounding of the counts and the fit, are only tested. |
-| A fit whose 95% interval reaches zero comes with a warning, or else the exit code is 2. | Working out the interval is only tested. |
+| In one table, a hotter oven never gets a longer time than a cooler one. An oven that's no hotter than the field never gets less time than the field life itself. | |
+| The table has each oven that you named, or else each oven on a used line, even one with only survivors. Each is there once, coolest first, with its own minutes in full, and at a confidence its own energy. | Printing the heading and the acceleration, and laying out the table, are only tested. |
+| The output is the counts, then any fit, then the table if you asked for one, and nothing else. It stops early only at a refusal, or if reading or writing fails. | |
+| A fit whose 95% interval reaches zero comes with a warning, or else the exit code is 2. | |
 | The exit codes are as above. In particular, 0 and 1 mean that all the results were printed, and 3 and 4 are given even if lines were rejected. | The code for a wrong command line is only tested. |
 
-**Checked on every run:** a fit is only given if its energy is at least 0.00005 eV, its shape is
-above zero, the layout of any readings allows a peak, the likelihood curves down in every direction
-there, and one more Newton step would barely move it. It's proved that no fit is printed without
-those checks. That they're made on the model's likelihood and no other function is only tested, as
-are the derivatives and the equation solver that they rely on.
+**Checked on every run:** before it prints a fit, the program checks that:
+- The energy is at least 0.00005 eV, and the shape is above zero.
+- The hours and ovens of any readings allow a peak.
+- The likelihood curves down in every direction at the fit, and one more Newton step would barely
+  move it.
 
-**Only tested,** besides the right-hand column above:
+It's proved that these checks are never skipped. The arithmetic in the last two is only tested, and
+so is that they look at the right likelihood.
+
+**Only tested,** besides what's named above:
 - The fit and its errors, against a textbook data set, a plain version of the model and simulated
   ovens, with and without readings, and at a given shape.
 - That readings with no single peak at a shape above zero are refused. The check of their layout is
@@ -158,7 +167,8 @@ are the derivatives and the equation solver that they rely on.
   above about 50,000 may still be reported as not settling. So may readings whose peak is too flat
   to find: when they barely tell the shape or the energy, when their counts differ a trillionfold,
   or when a given shape of 10 or more suits them very badly. Near that limit, a standard error of
-  thousands of eV can be off in its fourth digit.
+  thousands of eV can be off in its fourth digit. With `--shape`, a few logs that have a clear peak
+  are refused too. That's a known bug, and REVIEWS.md has examples.
 - A log of a million lines, which takes about a second, or five if the fit doesn't settle.
 - A million readings. They take under a second if they share a few hours, and about four if each has
   its own. With a large `--shape`, those can take half a minute, and a search that doesn't settle

@@ -80,3 +80,92 @@ These aren't bugs, but each could hurt a user.
    log itself puts the shape at 0.4955, 2.3 standard errors away.
 3. **The open question in NOTES.md,** on a bound that isn't positive. The program does as it says
    there, and refusing seems the safe choice.
+
+## 2027-01-07, of 3ac9779
+
+Two new bugs: a log with a peak is refused without `--shape` too, and one exit code is wrong. Neither
+gives a wrong time. The code is the same as at the review above, so the numbering goes on from it.
+Question 4 matters most, since there a user gets 1 minute with no warning.
+
+### What I tried
+- About 225,000 random logs of kinds that the last review didn't name: measured temperatures such as
+  84.9 beside an oven's set one, weak units mixed in, field returns, ovens stopped at different hours
+  and large lots. I checked about 36,000 against a separate fit at 50 digits, including every one that
+  didn't settle. Where both found a peak, they agreed.
+- Shuffling the lines of about 160,000 of those never changed the exit code or the message.
+- 4,000 field lives with two decimals, in an oven at the field's temperature: every time was exact.
+- The command line: negative and signed numbers, `=`, `--`, empty and missing values, odd file names,
+  a folder, 40,000 ovens, and closed or full streams.
+- Odd text: 21 near misses of a good line, a 100 MB line, NUL bytes and lone CRs were all rejected.
+  A pipe that gives a byte at a time, and a log replaced during the run, were read whole.
+- A million lines that are all rejected, have no scatter or have measured temperatures: 5 seconds at most.
+
+### Bug 3: a log with a peak is refused without `--shape`
+
+    $ cat log.csv
+    84.9, 108, 0
+    84.5, 47, 0
+    85, 70, 0
+    85, 159, 0
+    84.9, 129, 0
+    85, 168, 5000, no failure
+    175, 48, 0, 5 failed since 0
+    $ tmp/main log.csv
+
+**The right answer** is 1.0035 eV (standard error 0.4955), a shape of 1.7113 (0.7652), and exit code
+0. The 50-digit fit and a plain search of the likelihood both find that peak. With 4000 in place of
+5000, the program gives 0.9834 eV (0.4889), and with 10000 it gives 1.0658 (0.5163). So the peak
+isn't too flat to find, and README.md's known bug is only for `--shape`.
+
+**The program** prints the counts and "the fit didn't settle", and exits with 3. The message suggests
+`--shape`, but `--shape 1` is refused too, where 1.5803 eV (0.5778) is right.
+
+Two more, also without `--shape`:
+
+| Log | Right energy | Right shape |
+|-|-|-|
+| `125, 162, 0`<br>`124.9, 139, 0`<br>`125, 168, 5000, no failure`<br>`150, 24, 0, 10 failed since 0` | 1.8188 eV (0.5994) | 8.5431 (6.0405) |
+| `85, 67, 0`<br>`84.9, 133, 0`<br>`85, 168, 1000, no failure`<br>`150, 24, 0, 5 failed since 0` | 1.3827 eV (1.1406) | 1.7305 (1.2233) |
+
+115 of 42,000 random logs of this form were refused so. In those that I looked at, a failure was
+logged a little cooler than a large lot of survivors, and every unit of the hottest oven had failed
+by its first reading. It may share a cause with bug 1, but a cure for `--shape` alone would miss it.
+
+### Bug 4 (minor): help that can't be written exits with 101
+
+    $ tmp/main --help > /dev/full
+
+**The right answer** is exit code 2, which README.md gives for output that couldn't be written. A fit
+sent to /dev/full gets that. **The program** says "The program couldn't write its standard output."
+and exits with 101, which isn't in README.md's table. So it does with `--help >&-`.
+
+### More cases for bug 2
+It also happens below a shape of 10, and with no cold survivors. Each of these logs has no readings,
+and gets "the fit didn't settle at the given shape". 13 of 44,500 odd logs without readings did.
+
+| Log | Shape | Right answer |
+|-|-|-|
+| `126, 167.9, 500, no failure`<br>`86, 24, 1000000`<br>`175, 168, 5, no failure`<br>`85, 3890, 0` | 8 | 0.3565 eV (0.1640) |
+| `175, 167.9, 77, no failure`<br>`200, 168, 1`<br>`200.1, 2580, 0`<br>`200, 167.9, 1`<br>`200, 0.298, 0`<br>`200, 24, 1000000, no failure` | 3 | 0.5635 eV (3.5718) |
+
+### For the owner to decide
+4. **Should failures within a degree or so of each other count as one oven, or an energy far above a
+   few eV get a warning?** NOTES.md draws the line at 0.000014 °C. This is a single 125 °C oven, with
+   each failure at its measured temperature and the survivors at the set one:
+
+       125.2, 0.8, 0
+       124.9, 5.2, 0
+       125.3, 21, 0
+       125.1, 47.5, 0
+       125.2, 96, 0
+       125.1, 151, 0
+       125, 168, 194, no failure
+
+   It gives 389.1735 eV (128.8036), which is truly the likelihood's peak. For 8760 hours at 55 °C,
+   the oven gets **1 minute "with 99% confidence", with no warning and exit code 0.** Written with
+   125 on every line, the log is refused. Of 3,000 such logs with 0.2 °C of noise, 1,104 got 1 minute
+   at 90% with no warning.
+5. **Should an empty fourth field count as none?** A spreadsheet with a column for "no failure"
+   writes a failure as `105,6.5,0,`, which is rejected. Each is reported, but only failures are lost,
+   so any fit of the rest is skewed. The two samples together, written that way, give 1.6108 eV from
+   14 of their 34 lines, with exit code 1.

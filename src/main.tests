@@ -574,3 +574,64 @@ test "cooler ovens need no lower bound, but may need too many minutes" with scen
       == [["-200", "1.9839", "0.00", "too", "many"], ["40", "1.9839", "0.03", "15140017"]]
   })
 }
+
+test "one oven whose failures have their measured temperatures gets no fit" with scenarios {
+  log = """
+    125.2, 0.8, 0
+    124.9, 5.2, 0
+    125.3, 21, 0
+    125.1, 47.5, 0
+    125.2, 96, 0
+    125.1, 151, 0
+    125, 168, 194, no failure
+
+    """
+
+  with_tool(() => {
+    expect run_command("{one_year} --confidence 99{each("", " --shape 0.5")}", input: log)
+      == CommandResult {
+        exit_code: 3,
+        stdout: "Lines: 7 used, 0 rejected\nUnits: 6 failed, 194 still running\n",
+        stderr: "burnin: a fit needs failures at two or more temperatures, at least 5 °C apart\n",
+      }
+  })
+}
+
+// As floats, these two temperatures are a little less than 5 apart.
+test "failures that are exactly 5 °C apart as written are fitted" with scenarios {
+  log = "123.2, 168, 19800, 200 failed since 0\n128.2, 168, 19740, 260 failed since 0\n"
+  with_tool(() => {
+    expect run_command("{one_year} --shape 1", input: log) == CommandResult {
+      stdout: """
+        Lines: 2 used, 0 rejected
+        Units: 460 failed, 39540 still running
+
+        Activation energy: 0.7235 eV (standard error 0.2579, 95% interval 0.2181 to 1.2288)
+        Weibull shape: 1.0000 (given)
+
+        To cover 8760 field hours at 55 °C:
+        Oven °C  Acceleration  Minutes
+          123.2         81.63     6439
+          128.2        106.28     4946
+
+        """,
+    }
+  })
+}
+
+test "survivors, readings with 0 failed and rejected lines don't widen the gap" with scenarios {
+  log = """
+    123.2, 168, 19800, 200 failed since 0
+    128.1, 168, 19740, 260 failed since 0
+    85, 168, 500, no failure
+    105, 168, 50, 0 failed since 0
+    150, 0, 0
+
+    """
+
+  with_tool(() => {
+    run = run_command("{one_year} --shape 1", input: log)
+    expect run.exit_code == 3 and run.stderr.contains("at least 5 °C apart")
+    expect run.stdout == "Lines: 4 used, 1 rejected\nUnits: 460 failed, 40090 still running\n"
+  })
+}

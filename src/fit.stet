@@ -41,6 +41,15 @@ pub fn fit(observations: [Observation], given_shape: GivenShape? = none) -> Fit 
   claim if succeeds { result.energy >= 0.00005 and result.shape >= 0.00005 }
   claim if succeeds { not (result.energy_error < 0.0) }
 
+  // A sensor's noise never passes for a second oven. The billionth is for rounding.
+  claim if succeeds {
+    any a in observations {
+      any b in observations {
+        a.failed() > 0 and b.failed() > 0 and b.oven - a.oven >= 4.999999999
+      }
+    }
+  }
+
   // A shape that's given is the fit's shape, and no other is passed off as given.
   claim if succeeds {
     match given_shape {

@@ -606,3 +606,34 @@ test "a unit that was too cold to age leaves a fit of readings as it was" {
   shape: GivenShape? = each(none, 0.01, 0.5, 10.0)
   expect (fit(log + cold, shape).energy - fit(log, shape).energy).abs() < 1e-6
 }
+
+// Returns the temperature that a log writes with these digits, `places` of them after the point.
+fn written(digits: Int, places: Int) -> Celsius {
+  "{digits}e-{places}".to_float() else panic("that's a number")
+}
+
+// The gap is worked out in whole numbers, so this doesn't share the program's rounding.
+test "failures are at two temperatures just when they're 5 °C apart as written" (seed: u32) {
+  var rng = random.new(seed)
+  for _ in 0..50 {
+    places = rng.below(13)
+    degree = 10.pow(places)
+
+    // Floats are spaced differently on each side of a power of two, so many gaps straddle one.
+    near = if rng.below(2) == 0 { 2.pow(rng.below(10)) } else { rng.below(1000) - 260 }
+    coolest = near * degree - rng.below(5 * degree)
+    gap = [5 * degree, 5 * degree - 1, rng.below(10 * degree)][rng.below(3)]
+    var log = survivors(written(coolest - 5 * degree, places), 168.0, 9)
+      + found(written(coolest + 20 * degree, places), 0.0, 1.0, 0, 9)
+    for above in [0, gap, rng.below(gap + 1)] {
+      (oven, hours) = (written(coolest + above, places), any_hours(edit rng))
+      log += if rng.below(2) == 0 { failures(oven, [hours]) } else { found(oven, 0.0, hours, 3, 9) }
+    }
+
+    rng.shuffle(edit log)
+    shape: GivenShape? = if rng.below(2) == 0 { none } else { 1.0 }
+    var is_one_oven = false
+    _ = fit(log, shape) catch refusal { is_one_oven = refusal is :one_temperature }
+    expect is_one_oven == (gap < 5 * degree)
+  }
+}

@@ -20,6 +20,7 @@
 8. Splitting a reading's units over several lines, or reordering lines, changes neither the counts
    of units nor the fit, beyond rounding.
 9. A time at a confidence is never shorter than that oven's time at a lower confidence, or with none.
+10. I never get an energy or a time from failures that are all less than 5 °C apart.
 
 ## Other rules
 - An energy below 0.00005 eV, which would print as 0.0000, is refused as not positive. No larger
@@ -27,10 +28,11 @@
 - A fitted shape below 0.00005, or below 0.00005 of its own standard error, is reported as not
   settling, since rounding error could pass off a shape of zero as positive.
 - A peak that's too flat to find is reported as not settling.
-- Failures at only one temperature are refused, even if other ovens have survivors, and even with
-  `--shape`. They count as at one temperature if 1/kT differs by no more than 0.000001 per eV, which
-  is 0.000014 °C at 125 °C. A reading with 0 failed is no failure.
-- A log with no failures, or with failures at one temperature, is refused for that reason, and not
+- Temperatures are read to about 16 digits, so a gap that falls short of 5 °C only beyond those
+  counts as 5.
+- Failures are also refused as too close if their 1/kT differs by no more than 0.000001 per eV, since
+  rounding could then break rule 4. With a gap of 5 °C, that takes ovens above 240,000 °C.
+- A log with no failures, or with failures that are too close, is refused for that reason, and not
   as one that doesn't settle.
 - The message for a fit that doesn't settle suggests `--shape`, unless it was given. That goes for
   any log, with or without readings.

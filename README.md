@@ -61,6 +61,11 @@ end. It stands for one failure, unless it says otherwise.
 | `125, 168, 194, no failure` | The run was stopped after 168 hours, with 194 still running. |
 | `150, 48, 50, 6 failed since 24` | A reading: 6 units that worked at 24 hours were found failed at 48, and 50 others were taken out then, still running. |
 
+Log each oven at its set temperature, and not at what a sensor read. A log can't tell a sensor's
+noise from a real difference, so the hottest and the coolest failure must be at least 5 °C apart, or
+there's no fit. Survivors, readings with 0 failed and rejected lines don't widen that gap. In a log
+that passes, each line keeps its own temperature.
+
 Count each surviving unit once, on the line where its run ends. Any other line, even a heading or a
 blank, is listed on standard error with its number, and the rest are still fitted.
 
@@ -103,7 +108,7 @@ need `--shape`:
   failure at the last.
 
 Even `--shape` doesn't help two ovens, in one of which every unit had failed by its first reading,
-or a log whose failures are all at one temperature.
+or a log whose failures are all less than 5 °C apart.
 
 ## The model
 Lives are Weibull, with one shape for all ovens and a scale that follows the Arrhenius law. A
@@ -118,7 +123,7 @@ the energy, with no margin for its uncertainty.
 | 0 | Every line was used, and the results were printed. |
 | 1 | The results were printed, but some lines were rejected. |
 | 2 | The command line is wrong, or the log couldn't be read, or the output or a message couldn't be written. |
-| 3 | There's no fit: it didn't settle, its energy isn't positive, or the log doesn't have failures at two temperatures. Or there's a fit but no table, since the energy's bound at `--confidence` isn't positive. |
+| 3 | There's no fit: it didn't settle, its energy isn't positive, or the log doesn't have failures at least 5 °C apart. Or there's a fit but no table, since the energy's bound at `--confidence` isn't positive. |
 | 4 | An oven would need more than 2^53 minutes, so it has no time. |
 
 ## How far to trust it
@@ -134,7 +139,8 @@ command line and the log's text, adding up the counts, and printing the fit and 
 | Each line is either used or rejected, and never both. Every rejected line is reported, or else the exit code is 2. No other line is listed as rejected. | That good lines are used and bad ones rejected is only tested. |
 | Every unit on a used line goes into the model once, with its own temperature and hours, even if the line repeats another. So does a reading's earlier hour. | Converting the temperatures and hours to the model's scales is only tested. |
 | A shape that you gave is the fit's shape, and no other shape is marked as given. No fit has a shape below 0.00005. | That the energy is fitted at that shape is only tested. |
-| A fit is refused only for the reason given: no failures, failures at one temperature, not settling, or an energy below 0.00005 eV. You're told the reason, and get no energy and no times. | "Not settling" means that the program found no peak at a shape clearly above zero. The log may still have one. Failures within about 0.00001 °C of each other count as at one temperature. |
+| No energy and no time comes from failures that are all less than 5 °C apart. | The proof allows a billionth of a degree for rounding. That exactly 5 as written is enough, and any less isn't, is only tested, to 12 decimals. |
+| A fit is refused only for the reason given: no failures, failures less than 5 °C apart, not settling, or an energy below 0.00005 eV. You're told the reason, and get no energy and no times. | "Not settling" means that the program found no peak at a shape clearly above zero. The log may still have one. Failures whose 1/kT is within 0.000001 per eV are too close as well, which only matters above 240,000 °C. |
 | Each oven time is the smallest whole number of minutes that covers the field hours, at that row's unrounded acceleration. A row has no time only if 2^53 minutes aren't enough. | That the acceleration matches the Arrhenius formula is only tested. One below about 1e-308 counts as zero. |
 | At a confidence, each oven is timed from the fitted energy less z standard errors, or plus them if it's cooler than the field. Without one, it's timed from the fitted energy. | It isn't proved that times at P% confidence are long enough P% of the time. |
 | At a confidence, the table is refused exactly when one of its ovens would be timed from an energy that's below 0.00005 eV or isn't finite. You're told so. | |
@@ -162,8 +168,8 @@ so is that they look at the right likelihood.
 - That splitting or reordering readings leaves the fit the same, and that a very short gap gives
   the fit of failures at that hour.
 - That a log with no scatter at all in its lives doesn't settle, and that a search gets just 100 steps.
-- That a log with a peak does settle, even a lopsided one, one with almost no scatter or one whose
-  ovens are a small fraction of a degree apart. One with so little scatter that its shape would be
+- That a log with a peak does settle, even a lopsided one or one with almost no scatter.
+  One with so little scatter that its shape would be
   above about 50,000 may still be reported as not settling. So may readings whose peak is too flat
   to find: when they barely tell the shape or the energy, when their counts differ a trillionfold,
   or when a given shape of 10 or more suits them very badly. Near that limit, a standard error of

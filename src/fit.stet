@@ -8,7 +8,7 @@ import ./newton { Point }
 import ./pool
 import ./reading
 import ./separation
-import ./units { Energy }
+import ./units { Celsius, Energy }
 
 pub type GivenShape = F64 where 0.01 <= it <= 100.0, "has to be from 0.01 to 100"
 
@@ -17,7 +17,7 @@ pub data Fit { energy: Energy, energy_error: F64, shape: F64, shape_error: F64? 
 
 pub table Refusal    | message: Str {
   no_failures        | "the log has no failures to fit"
-  one_temperature    | "a fit needs failures at two or more temperatures"
+  one_temperature    | "a fit needs failures at two or more temperatures, at least 5 °C apart"
   unsettled          | "the fit didn't settle. The log may need more failures, at different hours, or a known shape from --shape"
   unsettled_at_shape | "the fit didn't settle at the given shape"
   not_positive       | "the fitted activation energy isn't positive, so heat doesn't speed up failures"
@@ -31,9 +31,11 @@ pub const least_positive_energy = 0.00005
 // error grows with a shape's standard error, so the margin does too once that's above 1.
 const least_positive_shape = 0.00005
 
-// Failures whose coldness differs by no more than this, which is 0.000014 °C at 125 °C, are at one
-// temperature. The energy's rounding error grows as the gap shrinks, and has to stay in the margin
-// above.
+// A smaller gap between two failures' temperatures, in °C, could be a sensor's noise.
+const least_oven_gap = 5.0
+
+// The energy's rounding error grows as the gap in coldness shrinks, and has to stay in the margin
+// above. Ovens that are 5 °C apart only come this close above 240,000 °C.
 const coldness_tolerance = 1e-6
 
 pub fn fit(observations: [Observation], given_shape: GivenShape? = none) -> Fit {
@@ -119,12 +121,41 @@ pub fn fit(observations: [Observation], given_shape: GivenShape? = none) -> Fit 
 }
 
 fn check_failures(observations: [Observation]) {
-  failure_coldness =
-    observations.filter(each => each.failed() > 0).map(each => units.coldness(each.oven))
-  coldest = failure_coldness.max() else fail Refusal.no_failures
-  if failure_coldness.all(coldness => coldest <= coldness + coldness_tolerance) {
-    fail Refusal.one_temperature
+  claim (fails :no_failures) == not has_failures(observations)
+  claim succeeds == has_two_ovens(observations)
+
+  failures = observations.filter(each => each.failed() > 0)
+  coolest = failures.min_by(each => each.oven) else fail Refusal.no_failures
+  hottest = failures.max_by(each => each.oven) else fail Refusal.no_failures
+  prove are_outermost_failures(coolest, hottest, observations)
+
+  // A tie can be between 0 and -0, which are different floats.
+  prove every a: Celsius, b: Celsius {
+    if a == coolest.oven and b == hottest.oven {
+      are_two_ovens(a, b) == are_two_ovens(coolest.oven, hottest.oven)
+    }
+  } by {
+    equal_ovens_agree(a, b, coolest.oven, hottest.oven)
   }
+
+  if not are_two_ovens(coolest.oven, hottest.oven) { fail Refusal.one_temperature }
+}
+
+fn are_two_ovens(coolest: Celsius, hottest: Celsius) -> Bool {
+  claim if result { hottest - coolest >= 4.999999999 }
+  claim if result { units.coldness(coolest) > units.coldness(hottest) + 1e-6 }
+  claim if hottest - coolest >= 5.0 and units.coldness(coolest) > units.coldness(hottest) + 1e-6 {
+    result
+  }
+
+  // Reading a temperature rounds it to a float, which leaves 123.2 and 128.2 just under 5 apart.
+  rounding = (coolest.abs() + hottest.abs()) * (F64.epsilon() / 2.0)
+  hottest - coolest >= least_oven_gap - rounding
+    and units.coldness(coolest) > units.coldness(hottest) + coldness_tolerance
+}
+
+proof fn equal_ovens_agree(a: Celsius, b: Celsius, c: Celsius, d: Celsius) {
+  claim if a == c and b == d { are_two_ovens(a, b) == are_two_ovens(c, d) }
 }
 
 fn is_above_zero(shape: F64, error: F64) -> Bool {
@@ -138,10 +169,21 @@ spec fn has_failures(observations: [Observation]) -> Bool {
 }
 
 spec fn has_two_ovens(observations: [Observation]) -> Bool {
-  any a in observations {
-    any b in observations {
-      a.failed() > 0 and b.failed() > 0 and units.coldness(a.oven) > units.coldness(b.oven) + 1e-6
+  any coolest in observations {
+    any hottest in observations {
+      are_outermost_failures(coolest, hottest, observations)
+        and are_two_ovens(coolest.oven, hottest.oven)
     }
+  }
+}
+
+spec fn are_outermost_failures(
+  coolest: Observation,
+  hottest: Observation,
+  log: [Observation],
+) -> Bool {
+  coolest.failed() > 0 and hottest.failed() > 0 and every each in log {
+    if each.failed() > 0 { coolest.oven <= each.oven <= hottest.oven }
   }
 }
 

@@ -43,7 +43,7 @@ fn log_with_energy(energy: F64, hotter: Celsius) -> List<Observation> {
 
 test "an energy is given if it would print as 0.0001 or more, even from ovens that are close" {
   energy = each(0.0000501, 0.001, 0.02, 0.3, 5.0)
-  fitted = fit(log_with_energy(energy, each(100.5, 150.0)))
+  fitted = fit(log_with_energy(energy, each(105.0, 150.0)))
   expect (fitted.energy - energy).abs() < 1e-7
 }
 
@@ -79,7 +79,7 @@ test "lives with no scatter don't settle, since the shape grows without end" {
 
 test "one life in each of two ovens never passes for a peak, whatever the rounding" (seed: u32) {
   var rng = random.new(seed), log = List<Observation>()
-  for oven in [85.0 + rng.float() * 39.0, 125.0 + rng.float() * 100.0] {
+  for oven in [85.0 + rng.float() * 35.0, 125.0 + rng.float() * 100.0] {
     life = 10.0.pow(rng.float() * 8.0 - 3.0)
     for _ in 0..=rng.below(3) { log += failures(oven, [life]) }
     if rng.below(2) == 0 { log += survivors(oven, life, 10.pow(rng.below(5))) }
@@ -97,7 +97,7 @@ test "ovens with the same lives are refused, whichever way the rounding falls" (
   degrees_apart: u8,
 ) {
   times: List<Hours> = [3.0, 40.0] + others.map(n => F64(n) + 0.1)
-  hotter = 101.0 + F64(degrees_apart)
+  hotter = 105.0 + F64(degrees_apart)
   expect fit(failures(100.0, times) + failures(hotter, times.reversed())) fails :not_positive
 }
 
@@ -191,7 +191,7 @@ test "a log that has a peak settles, however lopsided it is" (seed: u32) {
   var rng = random.new(seed)
   shortest = 10.0.pow(rng.float() * 6.0 - 3.0)
   var log = failures(125.0, [shortest, shortest * (1.01 + rng.float() * 100.0)])
-  for oven in [85.0 + rng.float() * 39.0, 126.0 + rng.float() * 100.0] {
+  for oven in [85.0 + rng.float() * 39.0, 130.0 + rng.float() * 100.0] {
     log += failures(oven, [10.0.pow(rng.float() * 8.0 - 3.0)])
     log += survivors(oven, 10.0.pow(rng.float() * 8.0 - 3.0), 10.pow(rng.below(10)))
   }
@@ -222,34 +222,39 @@ test "a log whose lives are almost all the same still settles" {
   expect (second.energy - 0.0321).abs() < 0.00005
 }
 
+// `fit` refuses failures that are close together, but a log that passes may still rest on them. So
+// this runs the search alone.
+fn energy_at_peak(log: [Observation]) -> F64 {
+  model = Model.new(log, none)
+  peak = model.find_peak() else panic("the search didn't settle")
+  model.energy(peak.at)
+}
+
 // The energy is from a separate program, which worked to 80 digits.
-test "a log whose ovens are hundredths of a degree apart settles" {
-  fitted = fit(
-    failures(150.02, [0.4])
-      + failures(149.99, [0.6])
-      + failures(150.0, [2.2])
-      + survivors(150.0, 24.0, 4997)
-  )
-  expect (fitted.energy - 17_592.3116).abs() < 0.0001
+test "ovens that are hundredths of a degree apart are refused, though the search settles" {
+  log = failures(150.02, [0.4])
+    + failures(149.99, [0.6])
+    + failures(150.0, [2.2])
+    + survivors(150.0, 24.0, 4997)
+  expect fit(log) fails :one_temperature
+  expect (energy_at_peak(log) - 17_592.3116).abs() < 0.0001
 }
 
 // With two ovens, the lives decide how much faster the hotter one is, and the temperatures only
-// decide what energy that takes. This returns the log of that speedup, or none if it's refused.
-fn log_speedup(seed: u32, hotter: Celsius) -> F64? {
+// decide what energy that takes. This returns the log of that speedup.
+fn log_speedup(seed: u32, hotter: Celsius) -> F64 {
   var rng = random.new(seed), log = List<Observation>()
   for oven in [125.0, hotter] {
     log += failures(oven, List.filled_by(2, _ => 10.0.pow(rng.float() * 4.0 - 1.0)))
     log += survivors(oven, 10.0.pow(rng.float() * 4.0 - 1.0), 10.pow(rng.below(10)))
   }
 
-  fitted = fit(log) catch :not_positive { return none }
-  fitted.energy * (units.coldness(125.0) - units.coldness(hotter))
+  energy_at_peak(log) * (units.coldness(125.0) - units.coldness(hotter))
 }
 
-test "how far apart the ovens are has no say in whether a fit settles" (seed: u32) {
-  wide = log_speedup(seed, 150.0) else return
-  expect log_speedup(seed, 125.0 + each(1.0, 0.01, 0.0001)) is some(narrow)
-    and (narrow - wide).abs() < 1e-6
+test "how far apart the ovens are has no say in whether the search settles" (seed: u32) {
+  narrow = log_speedup(seed, 125.0 + each(5.0, 1.0, 0.01, 0.0001))
+  expect (narrow - log_speedup(seed, 150.0)).abs() < 1e-6
 }
 
 test "a survivor that was too cold to age leaves the fit as it was" {
@@ -266,10 +271,11 @@ test "the same lives in ovens that differ by a rounding error are refused" {
 test "an energy of zero is never given as positive, however close the ovens are" (seed: u32) {
   var rng = random.new(seed)
   times: List<Hours> = List.filled_by(2 + rng.below(3), _ => 10.0.pow(rng.float() * 4.0 - 1.0))
-  for digits in 0..=14 {
-    hotter = 125.0 + (1.0 + rng.float()) / 10.0.powi(digits)
-    log = failures(125.0, times) + failures(hotter, times + times)
-    if units.coldness(125.0) - units.coldness(hotter) > 1e-6 {
+  cooler = each(125.0, 200_000.0, 1e9, 1e300)
+  for digits in -1..=14 {
+    hotter = cooler + 4.0 * (1.0 + rng.float()) / 10.0.powi(digits)
+    log = failures(cooler, times) + failures(hotter, times + times)
+    if hotter - cooler >= 5.0 and cooler <= 200_000.0 {
       expect fit(log) fails :not_positive
     } else {
       expect fit(log) fails :one_temperature
@@ -277,9 +283,8 @@ test "an energy of zero is never given as positive, however close the ovens are"
   }
 }
 
-// At 125 °C, two temperatures count as one if they're within 0.00001366 °C.
-expect fit(log_with_gap(0.0000136)) fails :one_temperature
-expect fit(log_with_gap(0.0000137)).energy > 0.0
+expect fit(log_with_gap(each(0.0000136, 0.0000137, 4.9, 4.9999999999999))) fails :one_temperature
+expect fit(log_with_gap(5.0)).energy > 0.0
 
 fn log_with_gap(degrees: F64) -> List<Observation> {
   failures(125.0, [10.0, 70.0]) + failures(125.0 + degrees, [1.0, 7.0])
@@ -308,7 +313,7 @@ fn any_count(edit rng: random.Rng) -> Count { 1 + rng.below(10.pow(rng.below(10)
 fn any_hours(edit rng: random.Rng) -> Hours { 10.0.pow(rng.float() * 5.0 - 1.0) }
 
 fn any_ovens(edit rng: random.Rng, count: Int) -> List<Celsius> {
-  List.filled_by(count, i => 85.0 + 20.0 * F64(i) + rng.float() * 19.0)
+  List.filled_by(count, i => 85.0 + 20.0 * F64(i) + rng.float() * 15.0)
 }
 
 test "one reading since 0, at the same hour in every oven, doesn't settle" (seed: u32) {

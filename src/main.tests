@@ -635,3 +635,24 @@ test "survivors, readings with 0 failed and rejected lines don't widen the gap" 
     expect run.stdout == "Lines: 4 used, 1 rejected\nUnits: 460 failed, 40090 still running\n"
   })
 }
+
+fn cut_short_warning(line_number: Int) -> Text {
+  "burnin: warning: line {line_number} has no line ending, so the log may have been cut short\n"
+}
+
+test "a log that's cut in the middle of a number is fitted with a warning" with scenarios {
+  with_tool(() => {
+    scenarios.write_file("cut.csv", boards[..boards.size - 2])
+    expect run_command("cut.csv") == CommandResult {
+      stdout: """
+        Lines: 22 used, 0 rejected
+        Units: 20 failed, 409 still running
+
+        Activation energy: 2.7730 eV (standard error 0.7029, 95% interval 1.3953 to 4.1506)
+        Weibull shape: 0.4892 (standard error 0.1060)
+
+        """,
+      stderr: cut_short_warning(22),
+    }
+  })
+}

@@ -656,3 +656,31 @@ test "a log that's cut in the middle of a number is fitted with a warning" with 
     }
   })
 }
+
+// The cuts leave last lines that are used and rejected, in logs with and without a fit.
+test "a cut anywhere but after a line feed adds one warning, and changes nothing else"
+    with scenarios {
+  whole = "\u{feff}100,10,0\r\n\n°C\n100,70,0\n150,1,0\r\n150,7,25,no failure\n150,7,0\n"
+  arguments = "{one_year} {each("cut.csv", "-")}"
+  with_tool(() => {
+    expect not run_on(arguments, "").stderr.contains("cut short")
+    for size in 1..=whole.size {
+      cut = whole.bytes[..size]
+      run = run_on(arguments, cut)
+      if cut.ends_with("\n") {
+        expect not run.stderr.contains("cut short")
+      } else {
+        warning = cut_short_warning(cut.count(byte => byte == '\n') + 1)
+        expect run.stderr.count(warning) == 1
+        expect CommandResult { ..run, stderr: run.stderr.replace(warning, "") }
+          == run_on(arguments, concat([cut, "\n"]))
+      }
+    }
+  })
+}
+
+// Offers the log both as cut.csv and on standard input.
+fn run_on(arguments: Str, log: [u8]) -> CommandResult {
+  scenarios.write_file("cut.csv", log)
+  run_command(arguments, input: log)
+}

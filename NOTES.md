@@ -21,6 +21,7 @@
    of units nor the fit, beyond rounding.
 9. A time at a confidence is never shorter than that oven's time at a lower confidence, or with none.
 10. I never get an energy or a time from failures that are all less than 5 °C apart.
+11. A log that isn't empty, and whose last byte isn't a line feed, is never read without a warning.
 
 ## Other rules
 - An energy below 0.00005 eV, which would print as 0.0000, is refused as not positive. No larger
@@ -56,6 +57,8 @@
 - An oven that's cooler than the field is allowed, and gets a time longer than the field life.
 - Ovens are listed coolest first, and each only once. The log's ovens are those on its used lines,
   including any in which nothing failed.
+- The warning that a log may have been cut short comes after the rejected lines, and before the
+  counts. A log that's only a byte-order mark is one blank line, and gets the warning.
 - The counts of lines and units are printed even when there's no fit.
 - If several exit codes apply, 3 or 4 is given and not 1, and 2 is given if the output was lost.
 - The run stops with code 2 at the first message that can't be written to standard error.

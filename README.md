@@ -69,6 +69,10 @@ that passes, each line keeps its own temperature.
 Count each surviving unit once, on the line where its run ends. Any other line, even a heading or a
 blank, is listed on standard error with its number, and the rest are still fitted.
 
+End the last line with a line feed, like the others. Without one, you're warned that the log may have
+been cut short, and the results and the exit code stay the same. A cut just after a line's end can't
+be noticed.
+
 ## Readings
 If boards are only tested at set hours, log each test as a reading. Logging its failures at the
 reading's own hour misleads the fit, and can halve the energy. This is the hottest oven of
@@ -135,7 +139,8 @@ command line and the log's text, adding up the counts, and printing the fit and 
 
 | What's proved | Where the proof stops |
 |-|-|
-| If reading the log fails partway, nothing is fitted. | A log that was cut short beforehand is fitted as it stands, even if it ends in the middle of a number. |
+| If reading the log fails partway, nothing is fitted. | |
+| A log whose last byte isn't a line feed gets a warning that it may have been cut short, even if there's no fit, or else the exit code is 2. No other log does. | The warning's words, and that it comes just once, are only tested. The log is still fitted as it stands. |
 | Each line is either used or rejected, and never both. Every rejected line is reported, or else the exit code is 2. No other line is listed as rejected. | That good lines are used and bad ones rejected is only tested. |
 | Every unit on a used line goes into the model once, with its own temperature and hours, even if the line repeats another. So does a reading's earlier hour. | Converting the temperatures and hours to the model's scales is only tested. |
 | A shape that you gave is the fit's shape, and no other shape is marked as given. No fit has a shape below 0.00005. | That the energy is fitted at that shape is only tested. |

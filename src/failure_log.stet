@@ -89,6 +89,7 @@ pub type FailureLog {
   pub readonly line_count: Size = 0,
   pub readonly entries: List<Entry> = [],
   pub readonly rejections: List<Rejection> = [],
+  pub readonly may_be_cut_short: Bool = false,
 }
   // Every line is either used or rejected, and never both, and no line is made up.
   claim every number: Int {
@@ -97,14 +98,27 @@ pub type FailureLog {
       == if 1 <= number <= @line_count { 1 } else { 0 }
   }
 
-pub fn FailureLog.new() -> FailureLog {
-  claim result.line_count == 0
+pub fn FailureLog.of(contents: [u8]) -> FailureLog {
+  claim result.may_be_cut_short == (contents.size > 0 and contents[contents.size - 1] != '\n')
 
-  FailureLog {}
+  // No line is skipped, changed or made up.
+  claim result.line_count == contents.lines().size
+  claim every index, line in contents.lines() {
+    FailureLog.add_line(line: without_byte_order_mark(index, line)) called
+  }
+
+  var log = FailureLog { may_be_cut_short: contents.last() is some(byte) and byte != '\n' }
+  for index, line in contents.lines() { log.add_line(without_byte_order_mark(index, line)) }
+  log
 }
 
-pub fn FailureLog.add_line(edit self, line: [u8]) {
-  claim @line_count == old @line_count + 1
+// Only the first line can have one.
+fn without_byte_order_mark(index: Int, line: [u8]) -> [u8] {
+  if index == 0 { line.strip_prefix("\u{feff}") else line } else { line }
+}
+
+fn FailureLog.add_line(edit self, line: [u8]) {
+  claim @line_count == old @line_count + 1 and @may_be_cut_short == old @may_be_cut_short
 
   // The line is recorded as it was read, under its own number, and earlier lines are left alone.
   claim match read_line(line) {

@@ -56,7 +56,7 @@ test "a damaged line doesn't disturb its neighbors" (position: u8, new_byte: u8?
   index = Int(position) % damaged.size
   if new_byte is some(byte) { damaged[index] = byte } else { damaged.truncate(index) }
 
-  var log = FailureLog.new()
+  var log = FailureLog {}
   log.add_line("100,1,0")
   log.add_line(damaged)
   log.add_line("")
@@ -66,7 +66,7 @@ test "a damaged line doesn't disturb its neighbors" (position: u8, new_byte: u8?
 }
 
 test "a line that repeats another is an observation of its own" {
-  var log = FailureLog.new()
+  var log = FailureLog {}
   for line in ["125,10,0", "125,10,0", "", "150,10,0", "125,10,0"] { log.add_line(line) }
   expect log.observations().map(each => each.oven) == [125.0, 125.0, 150.0, 125.0]
 }

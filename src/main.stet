@@ -66,18 +66,11 @@ table Outcome    | exit_code: u8 {
 
 fn read_log(file: cli.FileOrDash?) -> FailureLog {
   // A log that couldn't be read to its end is never passed off as the whole log.
-  claim if succeeds { io.Reader.each_line returned _ }
-  claim if succeeds { result.line_count == FailureLog.add_line.calls.size }
+  claim if succeeds {
+    any io.Reader.read_all returned contents { identical(result, FailureLog.of(contents)) }
+  }
 
-  var log = FailureLog.new()
-  io.reader_or_stdin(file?.path()).each_line(line => {
-    // No line that the reader gives is skipped or changed.
-    claim log.line_count == old log.line_count + 1 and FailureLog.add_line(line: line) called
-
-    log.add_line(line)
-  })
-
-  log
+  FailureLog.of(io.reader_or_stdin(file?.path()).read_all())
 }
 
 data MessageLost {}
@@ -146,6 +139,16 @@ fn run(options: Options) -> Outcome {
     any read_log returned log { log.rejections.has(rejection) }
   }
 
+  // A log that may have been cut short gets its warning, even if there's no fit, and no other does.
+  claim after read_log returned log {
+    complain failed _
+      or if log.may_be_cut_short {
+        complain(report.describe_cut(log.line_count)) returned _
+      } else {
+        report.describe_cut never called
+      }
+  }
+
   // A refusal is reported with its own reason, and a doubtful fit with its warning.
   claim after fit.fit failed refusal { complain(refusal.message) called }
   claim after oven.schedule failed _ { complain(report.too_uncertain) called }
@@ -165,6 +168,7 @@ fn run(options: Options) -> Outcome {
     complain(report.describe_rejection(rejection))
   }
 
+  if log.may_be_cut_short { complain(report.describe_cut(log.line_count)) }
   io.write_stdout(report.describe_log(log))
 
   observations = log.observations()

@@ -26,7 +26,8 @@ test "the log comes from a file or from standard input" with scenarios {
   with_tool(() => {
     expected = CommandResult { stdout: boards_fit }
     expect run_command("boards.csv") == expected
-    expect run_command("", input: boards.trim_end()) == expected
+    expect run_command("", input: boards.trim_end())
+      == CommandResult { ..expected, stderr: cut_short_warning(22) }
     expect run_command("-", input: "\u{feff}" + boards.replace("\n", "\r\n")) == expected
   })
 }
@@ -200,7 +201,7 @@ test "an odd line is reported under its own number, and the rest are still read"
     run = run_command("", input: concat([odd, "\n", boards, odd]))
     expect run.exit_code == 1 and run.stdout == boards_fit.replace("0 rejected", "2 rejected")
     expect run.stderr.lines().map(line => line.cut_text(" rejected: ").0)
-      == ["burnin: line 1", "burnin: line 24"]
+      == ["burnin: line 1", "burnin: line 24", cut_short_warning(24).trim_end()]
   })
 }
 
@@ -293,6 +294,7 @@ test "readings mix with other lines, and one with no units has its oven timed" w
     110, 168, 284, no failure
     110, 168, 0, 0 failed since 72.5
     135, 24, 0, 0 failed since 0
+
     """
 
   with_tool(() => {
@@ -327,6 +329,7 @@ test "readings that are written wrongly are listed, and the rest are fitted" wit
     125, 168, 290, 6 failed since 24
     150, 24, 0, 13 failed since 0
     150, 168, 270, 17 failed since 24
+
     """
 
   with_tool(() => {
@@ -350,6 +353,7 @@ const read_once = """
   105, 168, 990, 10 failed since 0
   125, 168, 976, 24 failed since 0
   150, 168, 941, 59 failed since 0
+
   """
 
 fn expect_no_fit(arguments: Str, log: Str, units: Str, message: Str) {
@@ -469,7 +473,7 @@ test "at a confidence, the table names it and shows the energy behind each row" 
 test "a confidence works with a given shape, named ovens and a rejected line" with scenarios {
   arguments = "--shape 0.5 --confidence 95 --field-hours 43800 --use-temp 40 --oven 140 --oven 115"
   with_tool(() => {
-    expect run_command(arguments, input: "oven, hours, taken out, found\n{read_once}\n")
+    expect run_command(arguments, input: "oven, hours, taken out, found\n{read_once}")
       == CommandResult {
         exit_code: 1,
         stdout: """

@@ -13,6 +13,10 @@ pub fn describe_rejection(rejection: Rejection) -> Text {
   "line {rejection.line_number} rejected: {rejection.problem.message}"
 }
 
+pub fn describe_cut(last_line_number: Int) -> Text {
+  "warning: line {last_line_number} has no line ending, so the log may have been cut short"
+}
+
 pub fn describe_log(log: FailureLog) -> Text {
   failures = log.entries.sum(entry => i128(entry.observation.failed()))
   still_running = log.entries.sum(entry => i128(entry.observation.still_running))

@@ -642,3 +642,9 @@ test "failures are at two temperatures just when they're 5 °C apart as written"
     expect is_one_oven == (gap < 5 * degree)
   }
 }
+
+// This log's peak is at 1.1241 eV, but it's so flat that the slopes also round to zero at 1.1272.
+test "a level stretch of the likelihood isn't taken for its peak" {
+  log = found(105.0, 24.0, 1000.0, 5, 0) + found(150.0, 8.0, 24.0, 100_000, 0)
+  expect fit(log, 20.0) fails :unsettled_at_shape
+}

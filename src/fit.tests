@@ -648,3 +648,38 @@ test "a level stretch of the likelihood isn't taken for its peak" {
   log = found(105.0, 24.0, 1000.0, 5, 0) + found(150.0, 8.0, 24.0, 100_000, 0)
   expect fit(log, 20.0) fails :unsettled_at_shape
 }
+
+// With two ovens at a given shape, each oven's rate of failure is fitted alone. These are the
+// ovens' lines, and the log of the rate that makes them likeliest.
+data SolvedOven { oven: Celsius, lines: List<Observation>, log_rate: F64 }
+
+// Every unit failed between two hours.
+fn oven_with_one_gap(edit rng: random.Rng, oven: Celsius, shape: F64) -> SolvedOven {
+  (since, gap) = (any_hours(edit rng), 0.1 + rng.float() * 5.0)
+  rise = shape * gap
+  SolvedOven {
+    oven,
+    lines: found(oven, since, since * gap.exp(), any_count(edit rng), 0),
+    log_rate: (rise / rise.expm1()).ln() - shape * since.ln(),
+  }
+}
+
+fn energy_between(cooler: SolvedOven, hotter: SolvedOven, shape: F64) -> F64 {
+  coldness_gap = units.coldness(cooler.oven) - units.coldness(hotter.oven)
+  (hotter.log_rate - cooler.log_rate) / (shape * coldness_gap)
+}
+
+// The steeper the shape, the flatter the peak between a reading's two hours.
+test "however flat a peak is, any energy that's given is the peak's own" (seed: u32) {
+  var rng = random.new(seed)
+  shape = each(1.0, 10.0, 30.0, 100.0)
+  for _ in 0..20 {
+    ovens = any_ovens(edit rng, 2).map(oven => oven_with_one_gap(edit rng, oven, shape))
+    fitted = fit(ovens[0].lines + ovens[1].lines, shape) catch refusal {
+      expect refusal is :not_positive or shape > 1.0
+      continue
+    }
+
+    expect (fitted.energy - energy_between(ovens[0], ovens[1], shape)).abs() < 0.00005
+  }
+}

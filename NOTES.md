@@ -28,7 +28,8 @@
   one is. That goes for the fitted energy, and for a bound on it at a confidence.
 - A fitted shape below 0.00005, or below 0.00005 of its own standard error, is reported as not
   settling, since rounding error could pass off a shape of zero as positive.
-- A peak that's too flat to find is reported as not settling.
+- A peak that's too flat to find is reported as not settling. That includes one so flat that rounding
+  could move its energy by 0.00005 eV.
 - Temperatures are read to about 16 digits, so a gap that falls short of 5 °C only beyond those
   counts as 5.
 - Failures are also refused as too close if their 1/kT differs by no more than 0.000001 per eV, since

@@ -92,7 +92,8 @@ pub fn fit(observations: [Observation], given_shape: GivenShape? = none) -> Fit 
   claim (fails :unsettled or fails :unsettled_at_shape)
     == (separation.has_no_peak returned true
       or Model.find_peak returned none
-      or is_above_zero returned false)
+      or is_above_zero returned false
+      or Model.is_too_flat returned true)
   claim if fails :not_positive {
     any Model.new returned model {
       any Model.find_peak returned some(peak) { model.energy(Dual.variables(peak.at)).v < 0.00005 }
@@ -111,10 +112,12 @@ pub fn fit(observations: [Observation], given_shape: GivenShape? = none) -> Fit 
   shape = model.fitted_shape(parameters)
   shape_error: F64? = if given_shape is none { standard_error(peak, shape.d) } else { none }
   if shape_error is some(error) and not is_above_zero(shape.v, error) { fail unsettled }
+  energy_error = standard_error(peak, energy.d)
+  if model.is_too_flat(peak.at, energy_error) { fail unsettled }
   if energy.v < least_positive_energy { fail Refusal.not_positive }
   Fit {
     energy: Energy.of(energy.v) else panic("the energy at a peak is finite"),
-    energy_error: standard_error(peak, energy.d),
+    energy_error,
     shape: given_shape else shape.v,
     shape_error,
   }
@@ -264,6 +267,23 @@ fn Sample.new(seen: Observation, cold_axis: Axis, time_axis: Axis) -> Sample {
 
 fn Sample.found_count(self) -> F64 { @found?.count else 0.0 }
 
+fn Sample.log_hazard<T: Elementary>(self, parameters: [T; 3]) -> T {
+  [time_slope, cold_slope, offset] = parameters
+  time_slope * @log_hours - cold_slope * @coldness + offset
+}
+
+// About how hard these failures pull on the cold slope. A reading since 0 lets go as its failures
+// become certain.
+fn Sample.pull(self, parameters: Vector) -> F64 {
+  share = if @found is some(found) and found.gap is none {
+    dual.derivative(reading.log_chance_by, @log_hazard(parameters))
+  } else {
+    1.0
+  }
+
+  share * (@failures + @found_count()) * @coldness.abs()
+}
+
 // The parameters are [time_slope, cold_slope, offset], and the log of a unit's cumulative hazard is
 // `time_slope * log_hours - cold_slope * coldness + offset`. In those terms the log-likelihood is
 // concave, so a peak that Newton's method finds is the only one.
@@ -337,13 +357,13 @@ fn Model.find_peak_at_slope(self, start: Vector) -> Point? {
 
 // Leaves out a term that doesn't depend on the parameters.
 fn Model.log_likelihood<T: Elementary>(self, parameters: [T; 3]) -> T {
-  [time_slope, cold_slope, offset] = parameters
+  time_slope = parameters[0]
 
   // With only readings since 0, the search may pass through a slope that has no log.
   failures = @samples.sum(sample => sample.failures)
   var total = if failures > 0.0 { time_slope.ln() * failures } else { time_slope * 0.0 }
   for sample in @samples {
-    log_hazard = time_slope * sample.log_hours - cold_slope * sample.coldness + offset
+    log_hazard = sample.log_hazard(parameters)
 
     // Where every unit had failed by a reading, the hazard may rightly be too large for a float.
     if sample.units > 0.0 {
@@ -370,6 +390,14 @@ fn Model.first_guess(self, time_slope: F64) -> Vector {
   )
   failed = @samples.sum(sample => sample.failures + sample.found_count())
   [time_slope, 0.0, (failed / exposure).ln()]
+}
+
+// Each failure pulls the energy one way or the other, and at a peak the pulls cancel. This says
+// whether their rounding error could move the energy by enough to show, in which case the slopes
+// may round to zero far from the peak.
+fn Model.is_too_flat(self, peak: Vector, energy_error: F64) -> Bool {
+  pull = @fitted_shape(peak) * @cold_axis.span * @samples.sum(sample => sample.pull(peak))
+  F64.epsilon() * pull * energy_error.powi(2) > least_positive_energy
 }
 
 fn Model.fitted_shape<T: Elementary>(self, parameters: [T; 3]) -> T {

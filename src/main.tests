@@ -688,3 +688,82 @@ fn run_on(arguments: Str, log: [u8]) -> CommandResult {
   scenarios.write_file("cut.csv", log)
   run_command(arguments, input: log)
 }
+
+const lost_at_once = """
+  100, 8, 5, 1 failed since 0
+  105, 500, 2649, 2351 failed since 0
+  175, 8, 0, 5000 failed since 0
+
+  """
+
+const lost_beside_survivors = """
+  84.9, 108, 0
+  84.5, 47, 0
+  85, 70, 0
+  85, 159, 0
+  84.9, 129, 0
+  85, 168, 5000, no failure
+  175, 48, 0, 5 failed since 0
+
+  """
+
+test "a log is fitted though its hottest oven lost every unit by its first reading" with scenarios {
+  with_tool(() => {
+    expect run_command("--shape 1", input: lost_at_once) == CommandResult {
+      stdout: """
+        Lines: 3 used, 0 rejected
+        Units: 7352 failed, 2654 still running
+
+        Activation energy: 1.5020 eV (standard error 0.2037, 95% interval 1.1028 to 1.9012)
+        Weibull shape: 1.0000 (given)
+
+        """,
+    }
+
+    expect run_command("{one_year} --oven 125", input: lost_beside_survivors) == CommandResult {
+      stdout: """
+        Lines: 7 used, 0 rejected
+        Units: 10 failed, 5000 still running
+
+        Activation energy: 1.0035 eV (standard error 0.4955, 95% interval 0.0324 to 1.9746)
+        Weibull shape: 1.7113 (standard error 0.7652)
+
+        To cover 8760 field hours at 55 °C:
+        Oven °C  Acceleration  Minutes
+            125        512.37     1026
+
+        """,
+    }
+  })
+}
+
+test "the reviews' other logs with such an oven are fitted" with scenarios {
+  (arguments, log, energy) = each(
+    (
+      "--shape 3",
+      "105, 24, 20\n125, 1000, 87, 913 failed since 0\n150, 48, 0, 1000 failed since 0\n",
+      "2.0204 eV (standard error 0.0717,",
+    ),
+    (
+      "--shape 3",
+      "100, 8, 0\n105, 96, 37, 40 failed since 0\n175, 8, 0, 77 failed since 0\n",
+      "0.6908 eV (standard error 0.0847,",
+    ),
+    ("--shape 1", lost_beside_survivors, "1.5803 eV (standard error 0.5778,"),
+    (
+      "",
+      "125, 162, 0\n124.9, 139, 0\n125, 168, 5000, no failure\n150, 24, 0, 10 failed since 0\n",
+      "1.8188 eV (standard error 0.5994,",
+    ),
+    (
+      "",
+      "85, 67, 0\n84.9, 133, 0\n85, 168, 1000, no failure\n150, 24, 0, 5 failed since 0\n",
+      "1.3827 eV (standard error 1.1406,",
+    ),
+  )
+
+  with_tool(() => {
+    run = run_command(arguments, input: log)
+    expect run.exit_code == 0 and run.stdout.contains("Activation energy: {energy}")
+  })
+}

@@ -683,3 +683,51 @@ test "however flat a peak is, any energy that's given is the peak's own" (seed: 
     expect (fitted.energy - energy_between(ovens[0], ovens[1], shape)).abs() < 0.00005
   }
 }
+
+fn expect_settles(log: [Observation], shape: GivenShape?) {
+  _ = fit(log, shape) catch :not_positive { return }
+}
+
+// Its likelihood is a straight slope on one side of a narrow bend, and level on the other.
+fn lost_oven(edit rng: random.Rng) -> List<Observation> {
+  found(150.0 + rng.float() * 100.0, 0.0, any_hours(edit rng), any_count(edit rng), 0)
+}
+
+// Two ovens that each have failures and survivors are enough for a peak at any shape.
+test "a hot oven that lost every unit at once never stops a fit at a given shape" (seed: u32) {
+  var rng = random.new(seed)
+  for _ in 0..20 {
+    var log = lost_oven(edit rng)
+    for oven in any_ovens(edit rng, 2) {
+      log += found(oven, 0.0, any_hours(edit rng), any_count(edit rng), any_count(edit rng))
+    }
+
+    expect_settles(log, 0.01 * 10.0.pow(rng.float() * 4.0))
+  }
+}
+
+// Only the hot oven keeps the cooler failures from turning the energy negative.
+test "a hot oven that lost every unit at once can be all that holds the energy up" (seed: u32) {
+  var rng = random.new(seed)
+  shape: GivenShape? = each(none, 1.0)
+  for _ in 0..20 {
+    var log = lost_oven(edit rng) + survivors(85.0, 168.0, any_count(edit rng))
+    for oven in [85.0] + List.filled_by(1 + rng.below(5), _ => 84.9 - rng.float()) {
+      log += failures(oven, [1.0 + rng.float() * 160.0])
+    }
+
+    expect_settles(log, shape)
+  }
+}
+
+// Lives that differ by a twenty-thousandth have a shape of nearly 50,000.
+test "a hot oven that was sure to lose every unit leaves even a steep fit as it was" (seed: u32) {
+  var rng = random.new(seed)
+  for _ in 0..20 {
+    (life, speedup) = (1.0 + rng.float() * 100.0, 2.0 + rng.float() * 8.0)
+    times: List<Hours> = [life, life * (1.0 + 0.00005 * 10.0.pow(rng.float() * 4.0))]
+    log = failures(55.0, times) + failures(60.0, times.map(hours => hours / speedup))
+    lost = found(150.0 + rng.float() * 100.0, 0.0, 168.0, any_count(edit rng), 0)
+    expect (fit(log + lost).energy - fit(log).energy).abs() < 1e-6
+  }
+}

@@ -42,3 +42,17 @@ fn search_that_needs(steps: Int) -> Point? {
 
 expect is_at(search_that_needs(each(0, 1, 99, 100)), [0.0, 0.0, 0.0])
 expect search_that_needs(101) is none
+
+// Each term is a straight slope on one side of its peak and a cliff on the other, as a failure's
+// is. Some 750 down the slope, its curvature is too small for a float.
+test "a peak is found from any distance down a straight slope" (depths: [u16; 3]) {
+  [a, b, c] = depths
+  start = [-F64(a), F64(a) - F64(b), F64(b) + F64(c) - 2.0 * F64(a)]
+  peak = find_peak(start, ([x, y, z]) => {
+    var total = x * 0.0
+    for term in [x, x + y, x - y - z] { total += term - term.exp() }
+    total
+  })
+
+  expect is_at(peak, [0.0, 0.0, 0.0])
+}

@@ -767,3 +767,33 @@ test "the reviews' other logs with such an oven are fitted" with scenarios {
     expect run.exit_code == 0 and run.stdout.contains("Activation energy: {energy}")
   })
 }
+
+test "survivors that were too cold to age don't stop a fit at a steep shape" with scenarios {
+  log = """
+    150, 12.2, 0
+    150, 14.7, 0
+    180.6, 0.135, 0
+    180.0, 0.178, 0
+    179.6, 0.185, 0
+    179.7, 0.266, 0
+    179.6, 0.356, 195
+    170, 0.014, 0
+    170, 0.0239, 0
+    169.8, 0.0251, 99997
+
+    """
+
+  fitted = """
+    Activation energy: 1.8391 eV (standard error 0.0389, 95% interval 1.7628 to 1.9153)
+    Weibull shape: 10.0000 (given)
+
+    """
+
+  with_tool(() => {
+    expect run_command("--shape 10", input: log).stdout.ends_with(fitted)
+    expect run_command("--shape 10", input: "{log}-40, 8760, 10000, no failure\n")
+      == CommandResult {
+        stdout: "Lines: 11 used, 0 rejected\nUnits: 10 failed, 110192 still running\n\n{fitted}",
+      }
+  })
+}

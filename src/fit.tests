@@ -731,3 +731,34 @@ test "a hot oven that was sure to lose every unit leaves even a steep fit as it 
     expect (fit(log + lost).energy - fit(log).energy).abs() < 1e-6
   }
 }
+
+// Its failures were at known hours, and its survivors were taken out at the last of those.
+fn oven_with_failures(edit rng: random.Rng, oven: Celsius, shape: F64) -> SolvedOven {
+  (last, running) = (any_hours(edit rng), any_count(edit rng))
+  times: List<Hours> = List.filled_by(1 + rng.below(4), _ => last * (1.0 - rng.float() / 2.0))
+  exposure = F64(running) + times.sum(hours => (hours / last).pow(shape))
+  SolvedOven {
+    oven,
+    lines: failures(oven, times) + survivors(oven, last, running),
+    log_rate: (F64(times.size) / exposure).ln() - shape * last.ln(),
+  }
+}
+
+test "cold survivors never stop a fit, and leave it as it was if they couldn't age" (seed: u32) {
+  var rng = random.new(seed)
+  cold: Celsius = each(25.0, -40.0, -196.0, -273.0)
+  for _ in 0..20 {
+    shape = 0.01 * 10.0.pow(rng.float() * 4.0)
+    ovens = any_ovens(edit rng, 2).map(oven => oven_with_failures(edit rng, oven, shape))
+    (hours, count) = (any_hours(edit rng), any_count(edit rng))
+    log = ovens[0].lines + ovens[1].lines + survivors(cold, hours, count)
+    expect_settles(log, shape)
+
+    energy = energy_between(ovens[0], ovens[1], shape)
+    slowdown = energy * (units.coldness(cold) - units.coldness(ovens[0].oven))
+    expected_failures = F64(count) * (ovens[0].log_rate + shape * (hours.ln() - slowdown)).exp()
+    if energy > 0.0001 and expected_failures < 1e-20 {
+      expect (fit(log, shape).energy / energy - 1.0).abs() < 1e-6
+    }
+  }
+}

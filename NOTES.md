@@ -28,6 +28,8 @@
   one is. That goes for the fitted energy, and for a bound on it at a confidence.
 - A fitted shape below 0.00005, or below 0.00005 of its own standard error, is reported as not
   settling, since rounding error could pass off a shape of zero as positive.
+- A fitted shape above a million is reported as not settling, since rounding error could pass off
+  lives with no scatter as a peak.
 - A peak that's too flat to find is reported as not settling. That includes one so flat that rounding
   could move its energy by 0.00005 eV.
 - Temperatures are read to about 16 digits, so a gap that falls short of 5 °C only beyond those

@@ -31,6 +31,10 @@ pub const least_positive_energy = 0.00005
 // error grows with a shape's standard error, so the margin does too once that's above 1.
 const least_positive_shape = 0.00005
 
+// With no scatter in the lives, the shape grows without end. The search stops here, well before
+// rounding error could pass for a peak.
+const steepest_fitted_shape = 1e6
+
 // A smaller gap between two failures' temperatures, in °C, could be a sensor's noise.
 const least_oven_gap = 5.0
 
@@ -326,8 +330,11 @@ fn Model.find_peak(self) -> Point? {
     any newton.find_peak returned some(found) { identical(peak, found) }
   }
 
-  shape = @given_shape
-    else return newton.find_peak(@first_guess(1.0), parameters => @log_likelihood(parameters))
+  shape = @given_shape else return newton.find_peak(
+    @first_guess(1.0),
+    parameters => @log_likelihood(parameters),
+    first_limit: steepest_fitted_shape * @time_axis.span,
+  )
 
   // At a steep slope, the likelihood is all cliffs and plains except near its peak. So start at a
   // gentle one, and follow the peak as the slope doubles. It moves in nearly a straight line.

@@ -77,6 +77,18 @@ test "lives with no scatter don't settle, since the shape grows without end" {
   ) fails :unsettled
 }
 
+// Each of these passed for a peak, at a shape of trillions, when the search had no limit.
+test "lives with no scatter don't settle beside cold survivors either" {
+  log = each(
+    failures(100.0, [262.0])
+      + failures(105.0, [8.26])
+      + survivors(0.0, 96.0, 1)
+      + survivors(-55.0, 24.0, 2),
+    failures(70.0, [500.0]) + failures(110.0, [96.0, 96.0]) + survivors(-40.0, 168.0, 100),
+  )
+  expect fit(log) fails :unsettled
+}
+
 test "one life in each of two ovens never passes for a peak, whatever the rounding" (seed: u32) {
   var rng = random.new(seed), log = List<Observation>()
   for oven in [85.0 + rng.float() * 35.0, 125.0 + rng.float() * 100.0] {

@@ -29,12 +29,6 @@ pub fn solve(matrix: Matrix, right: Vector) -> Vector? {
   x
 }
 
-pub fn scale_diagonal(matrix: Matrix, factor: F64) -> Matrix {
-  var scaled = matrix
-  for i in 0..size { scaled[i][i] *= factor }
-  scaled
-}
-
 pub fn add(a: Vector, b: Vector) -> Vector { [a[0] + b[0], a[1] + b[1], a[2] + b[2]] }
 pub fn scale(a: Vector, factor: F64) -> Vector { [a[0] * factor, a[1] * factor, a[2] * factor] }
 pub fn dot(a: Vector, b: Vector) -> F64 { a[0] * b[0] + a[1] * b[1] + a[2] * b[2] }

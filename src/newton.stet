@@ -15,17 +15,27 @@ const step_tolerance = 1e-9
 // Close to the peak, a step gains less than the rounding error of a long sum.
 const value_tolerance = 1e-9
 
-// What share of itself to add to the curvature's diagonal, in turn, until a step doesn't go
-// downhill. The first is Newton's own step, and the later ones are ever shorter and closer to the
-// steepest way up. A fixed amount would all but stop the search along an axis that curves gently.
-const dampings = [0.0, 1e-4, 1e-2, 1.0, 1e1, 1e2, 1e3, 1e4, 1e5, 1e6, 1e7, 1e8, 1e10, 1e12]
+// Where the function is straight in some direction, Newton's step doesn't exist. Then these shares
+// of itself are added to the curvature's diagonal, in turn, until it does. A fixed amount would all
+// but stop the search along an axis that curves gently, so that's only for one that doesn't curve
+// at all.
+const dampings = [1e-11, 1e-5, 1.0]
+const least_curvature = 1e-100
 
-// How much of each step to try before damping it more. Damping also turns the step, and on a long,
-// narrow ridge that slows the search to a crawl.
-const step_shares = [1.0, 0.1, 0.01]
+// A step is the right length once the slope along it, up or down, is within this share of what it
+// was at the start.
+const level_share = 0.6
 
-// Returns none if the search doesn't settle. The tolerances suit inputs that are scaled to about 1.
-pub fn find_peak(start: Vector, f: fn([Curved; 3]) -> Curved) -> Point? {
+// This is enough to find any power of two for a step's length, and then its digits.
+const max_lengths = 60
+
+// Returns none if the search doesn't settle, or if it takes the first number above `first_limit`.
+// The tolerances suit inputs that are scaled to about 1.
+pub fn find_peak(
+  start: Vector,
+  f: fn([Curved; 3]) -> Curved,
+  first_limit: F64 = F64.infinity(),
+) -> Point? {
   claim if result is some(peak) { is_settled(peak) }
 
   // The slopes and curvature that passed that test are the function's own, at the point given.
@@ -33,8 +43,9 @@ pub fn find_peak(start: Vector, f: fn([Curved; 3]) -> Curved) -> Point? {
 
   var point = evaluate(start, f)
   for _ in 0..max_steps {
-    if is_settled(point) { return point }
+    if is_settled(point) { return polish(point, f) }
     point = try climb(point, f)
+    if point.at[0] > first_limit { return none }
   }
 
   if is_settled(point) { point } else { none }
@@ -56,20 +67,61 @@ pub fn is_settled(point: Point) -> Bool {
 
 spec fn is_negligible(step: F64, at: F64) -> Bool { step.abs() <= 1e-9 * (1.0 + at.abs()) }
 
-fn climb(from: Point, f: fn([Curved; 3]) -> Curved) -> Point? {
-  lowest_allowed = from.value - value_tolerance * (1.0 + from.value.abs())
-  for damping in dampings {
-    curvature = matrix.scale_diagonal(from.curvature, 1.0 + damping)
-    step = matrix.solve(curvature, from.slopes) else continue
-    for share in step_shares {
-      next = evaluate(matrix.add(from.at, matrix.scale(step, share)), f)
+// Takes the last, negligible step, so that the digits don't depend on the way that the search came.
+fn polish(peak: Point, f: fn([Curved; 3]) -> Curved) -> Point {
+  step = matrix.solve(peak.curvature, peak.slopes) else panic("a settled point has a step")
+  next = evaluate(matrix.add(peak.at, step), f)
+  if is_settled(next) { next } else { peak }
+}
 
-      // A step out of the function's domain gives NaN, which fails this test too.
-      if next.value >= lowest_allowed { return next }
+// Goes along Newton's step until the function levels off. Where it's nearly straight, the step can
+// be too long or too short by any factor, so this brackets the power of two to scale it by.
+// Stopping where the slope changes puts the next step on the bend, whose curvature then guides it.
+fn climb(from: Point, f: fn([Curved; 3]) -> Curved) -> Point? {
+  step = try uphill_step(from)
+  level = level_share * matrix.dot(from.slopes, step)
+  lowest_allowed = from.value - value_tolerance * (1.0 + from.value.abs())
+  var power = 0.0, too_short: F64? = none, too_long: F64? = none
+  for _ in 0..max_lengths {
+    next = evaluate(matrix.add(from.at, matrix.scale(step, power.exp2())), f)
+    slope = matrix.dot(next.slopes, step)
+
+    // A step out of the function's domain gives NaN, which fails this test too.
+    if next.value >= lowest_allowed and slope >= -level {
+      if slope <= level { return next }
+      too_short = power
+    } else {
+      too_long = power
+    }
+
+    power = match (too_short, too_long) {
+      (some(low), some(high)) => (low + high) / 2.0
+      (some(_), none) => 2.0 * power + 1.0
+      (none, _) => 2.0 * power - 1.0
     }
   }
 
+  // The function never levels off, or its slopes are only rounding error.
   none
+}
+
+fn uphill_step(from: Point) -> Vector? {
+  if finite_step(from.curvature, from.slopes) is some(step) { return step }
+  for damping in dampings {
+    var curvature = from.curvature
+    for i in 0..matrix.size {
+      curvature[i][i] = curvature[i][i].abs() * (1.0 + damping) + least_curvature
+    }
+
+    if finite_step(curvature, from.slopes) is some(step) { return step }
+  }
+
+  none
+}
+
+fn finite_step(curvature: Matrix, slopes: Vector) -> Vector? {
+  step = try matrix.solve(curvature, slopes)
+  if matrix.dot(slopes, step).is_finite() { step } else { none }
 }
 
 fn evaluate(at: Vector, f: fn([Curved; 3]) -> Curved) -> Point {

@@ -24,6 +24,13 @@ grep -q '^ *125  *77.65  *6770$' out
 cat out
 tail -n 1 out | awk '{ exit !($1 == 125 && 0.69 < $2 && $2 < 0.7 && 6770 < $4 && $4 < 7200) }'
 
+# With no scatter there's no peak, however much rounding error a million lines add up to.
+awk 'BEGIN { for (i = 0; i < 1000000; i++) print i < 500000 ? "100,50,0" : "150,5,0" }' > alike.csv
+code=0
+"$PROGRAM" alike.csv > out 2> err || code=$?
+[ "$code" = 3 ]
+grep -q "didn't settle" err
+
 # Spoil every tenth line. Each of those has to be listed once, by its number, and no other.
 awk '{ print NR % 10 ? $0 : "spoiled" }' log.csv > spoiled.csv
 code=0

@@ -40,8 +40,7 @@
   as one that doesn't settle.
 - The message for a fit that doesn't settle suggests `--shape`, unless it was given. That goes for
   any log, with or without readings.
-- A fit that hasn't settled after 100 Newton steps is reported as not settling. A large given shape
-  is reached by several searches, and each gets 100.
+- A fit that hasn't settled after 100 Newton steps is reported as not settling.
 - In deciding whether readings have a peak, hours within a billionth of each other count as the same.
 - If the energy is positive but its 95% interval reaches zero, the results are printed with a
   warning, and the exit code doesn't change.

@@ -324,7 +324,7 @@ fn Model.new(observations: [Observation], given_shape: GivenShape?) -> Model {
 fn Model.find_peak(self) -> Point? {
   claim if result is some(peak) { newton.is_settled(peak) }
 
-  // The answer is a search's own, so there's none only if a search didn't settle.
+  // The answer is the search's own, so there's none only if the search didn't settle.
   claim (result is none) == (newton.find_peak returned none)
   claim if result is some(peak) {
     any newton.find_peak returned some(found) { identical(peak, found) }
@@ -336,29 +336,11 @@ fn Model.find_peak(self) -> Point? {
     first_limit: steepest_fitted_shape * @time_axis.span,
   )
 
-  // At a steep slope, the likelihood is all cliffs and plains except near its peak. So start at a
-  // gentle one, and follow the peak as the slope doubles. It moves in nearly a straight line.
-  var slope = shape * @time_axis.span, doublings = 0
-  while slope > 8.0 {
-    slope /= 2.0
-    doublings += 1
-  }
-
-  var peak = try @find_peak_at_slope(@first_guess(slope)), stride = [slope, 0.0, 0.0]
-  for _ in 0..doublings {
-    next = try @find_peak_at_slope(matrix.add(peak.at, stride))
-    stride = matrix.scale(matrix.add(next.at, matrix.scale(peak.at, -1.0)), 2.0)
-    peak = next
-  }
-
-  peak
-}
-
-// Holds the time slope where it starts. The search has three parameters all the same, so the first
-// is cut off from the likelihood, and given a peak of its own.
-fn Model.find_peak_at_slope(self, start: Vector) -> Point? {
-  newton.find_peak(start, ([unused, cold_slope, offset]) => {
-    @log_likelihood([unused * 0.0 + start[0], cold_slope, offset]) - (unused - start[0]).powi(2)
+  // The time slope is held where it starts. The search has three parameters all the same, so the
+  // first is cut off from the likelihood, and given a peak of its own.
+  slope = shape * @time_axis.span
+  newton.find_peak(@first_guess(slope), ([unused, cold_slope, offset]) => {
+    @log_likelihood([unused * 0.0 + slope, cold_slope, offset]) - (unused - slope).powi(2)
   })
 }
 
@@ -392,11 +374,14 @@ fn Model.log_likelihood<T: Elementary>(self, parameters: [T; 3]) -> T {
 
 // Temperature has no effect, and the offset predicts about as many failures as there were.
 fn Model.first_guess(self, time_slope: F64) -> Vector {
-  exposure = @samples.sum(
-    sample => (sample.units + sample.found_count()) * (time_slope * sample.log_hours).exp()
-  )
+  // Counting back from the latest hour keeps a steep slope from overflowing the sum.
+  latest = @samples.map(sample => sample.log_hours).max() else panic("a model has a failure")
+  exposure = @samples.sum(sample => {
+    (sample.units + sample.found_count()) * (time_slope * (sample.log_hours - latest)).exp()
+  })
+
   failed = @samples.sum(sample => sample.failures + sample.found_count())
-  [time_slope, 0.0, (failed / exposure).ln()]
+  [time_slope, 0.0, (failed / exposure).ln() - time_slope * latest]
 }
 
 // Each failure pulls the energy one way or the other, and at a peak the pulls cancel. This says

@@ -106,9 +106,9 @@ pub fn fit(observations: [Observation], given_shape: GivenShape? = none) -> Fit 
 
   check_failures(observations)
   pooled = pool.pool(observations)
-  model = Model.new(pooled, given_shape)
   unsettled: Refusal = if given_shape is none { :unsettled } else { :unsettled_at_shape }
   if separation.has_no_peak(pooled, given_shape is not none) { fail unsettled }
+  model = Model.new(pooled, given_shape)
   peak = model.find_peak() else fail unsettled
 
   parameters = Dual.variables(peak.at)
@@ -309,14 +309,15 @@ fn Model.new(observations: [Observation], given_shape: GivenShape?) -> Model {
   }
 
   // The failures set the center, since a far colder survivor would round their differences away.
+  // So would a hotter oven that lost every unit at once, however little it tells.
+  hottest = separation.hottest_working_oven(observations) else panic("a log with a peak has one")
+  central = observations.filter(each => each.oven <= hottest)
   cold_axis = Axis.around(
-    mean(observations.filter(each => each.failed() > 0), each => units.coldness(each.oven)),
+    mean(central.filter(each => each.failed() > 0), each => units.coldness(each.oven)),
     observations.map(each => units.coldness(each.oven)),
   )
-  time_axis = Axis.around(
-    mean(observations, each => each.hours.ln()),
-    observations.map(each => each.hours.ln()),
-  )
+  time_axis =
+    Axis.around(mean(central, each => each.hours.ln()), observations.map(each => each.hours.ln()))
   samples = observations.map(each => Sample.new(each, cold_axis, time_axis))
   Model { samples, cold_axis, time_axis, given_shape }
 }

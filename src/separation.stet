@@ -6,7 +6,7 @@
 // the working marks on one side and the failed ones on the other, with any on the line itself, then
 // the hazard can be steepened about it without end, and no unit's chance falls.
 import ./failure_log { Observation }
-import ./units
+import ./units { Celsius }
 
 type Mark { coldness: F64, log_hours: F64 }
 
@@ -35,6 +35,14 @@ pub fn has_no_peak(observations: [Observation], is_shape_given: Bool) -> Bool {
 
   // The shape could fall to zero, which would leave no chance for any failure but one since 0.
   observations.all(each => last_worked(each) is none) and fits_line_between(failed, working)
+}
+
+// Returns the hottest oven in which any unit is known to have worked for a while.
+pub fn hottest_working_oven(observations: [Observation]) -> Celsius? {
+  observations
+    .filter(each => each.still_running > 0 or last_worked(each) is not none)
+    .map(each => each.oven)
+    .max()
 }
 
 fn mark(seen: Observation, hours: F64) -> Mark {

@@ -797,3 +797,19 @@ test "survivors that were too cold to age don't stop a fit at a steep shape" wit
       }
   })
 }
+
+test "a spreadsheet's failures, with an empty fourth field, are used" with scenarios {
+  rows = boards.lines().map(line => {
+    line.replace(", ", ",") + if line.ends_with("no failure") { "" } else { "," }
+  })
+
+  sheet = rows.join("\r\n").replace("125,21,0,", "125,21,0,  ") + "\r\n150,9,0,,\r\n"
+  with_tool(() => {
+    scenarios.write_file("sheet.csv", sheet)
+    expect run_command("sheet.csv {one_year}") == CommandResult {
+      exit_code: 1,
+      stdout: run_command("boards.csv {one_year}").stdout.replace("0 rejected", "1 rejected"),
+      stderr: "burnin: line 23 rejected: {failure_log.Problem.wrong_field_count.message}\n",
+    }
+  })
+}

@@ -51,6 +51,27 @@ test "an observation reads back as it was written" (observation: Observation) {
   expect read_line(line) == :used(observation)
 }
 
+test "a sheet's row of four columns reads back, and a fifth is rejected" (
+  observation: Observation,
+) {
+  marker = match observation.finding {
+    :failure => ""
+    :no_failure => "no failure"
+    :reading(reading) => "{reading.failed} failed since {reading.since}"
+  }
+
+  padding = each("", " ", "   ", "\t")
+  cells: List<Text> = [
+    "{observation.oven}",
+    "{observation.hours}",
+    "{observation.still_running}",
+    marker,
+  ]
+  row = cells.map(cell => "{padding}{cell}").join(",")
+  expect read_line(row) == :used(observation)
+  expect read_line("{row},{padding}") == :rejected(:wrong_field_count)
+}
+
 test "a damaged line doesn't disturb its neighbors" (position: u8, new_byte: u8?) {
   var damaged = copy each("125, 1.5e2, 45, no failure", "125, 48, 5, 6 failed since 24").bytes
   index = Int(position) % damaged.size

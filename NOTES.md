@@ -47,6 +47,7 @@
 - Oven times use the energy and the acceleration before they're rounded for printing.
 - Hours must be above zero, so a unit that's dead on arrival is a rejected line. Temperatures must
   be above absolute zero. A `no failure` line with no units is rejected.
+- A fourth field of only tabs counts as empty too, since every field is trimmed of them.
 - A reading with no units at all is used. It leaves the fit as it was, but its oven is timed.
 - A reading's count may be as large as the third value, 2^63 - 1. Its four parts are in lower case,
   with one or more spaces between them. A tab there makes it a rejected line.

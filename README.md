@@ -66,6 +66,9 @@ noise from a real difference, so the hottest and the coolest failure must be at 
 there's no fit. Survivors, readings with 0 failed and rejected lines don't widen that gap. In a log
 that passes, each line keeps its own temperature.
 
+A fourth field that's empty, or only spaces, counts as none, so a spreadsheet's `105,6.5,0,` is one
+failure. A line with five fields is rejected, even if the fifth is empty.
+
 Count each surviving unit once, on the line where its run ends. Any other line, even a heading or a
 blank, is listed on standard error with its number, and the rest are still fitted.
 

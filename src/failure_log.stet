@@ -56,7 +56,7 @@ pub fn read_line(line: [u8]) -> Verdict {
   hours = parse_hours(fields[1]) else return :rejected(:bad_hours)
   still_running = parse_count(fields[2]) else return :rejected(:bad_count)
 
-  finding: Finding = if fields.size == 3 {
+  finding: Finding = if fields.size == 3 or fields[3].is_empty() {
     :failure
   } else {
     parse_marker(fields[3], hours) catch problem { return :rejected(problem) }

@@ -10,7 +10,7 @@ expect read_line(each("125, 10", "125 10 0", "1,2,3,4,5")) == :rejected(:wrong_f
 expect read_line("{each("temp", "", "-273.15", "nan", "1e999")},1,0") == :rejected(:bad_temperature)
 expect read_line("125,{each("0", "-1", "", "inf", "1e-999", "10h")},0") == :rejected(:bad_hours)
 expect read_line("125,10,{each("-1", "1.5", "", "9223372036854775808")}") == :rejected(:bad_count)
-expect read_line(each("125,1,000,5", "125,37,5,0", "125,10,5,")) == :rejected(:bad_marker)
+expect read_line(each("125,1,000,5", "125,37,5,0")) == :rejected(:bad_marker)
 expect read_line("125,10,5,{each("no", "failure", "no failure yet")}") == :rejected(:bad_marker)
 expect read_line("125,10,0,no failure") == :rejected(:no_units)
 

@@ -1,11 +1,11 @@
 # Notes
 
 ## Open questions
-1. **What if the energy less z standard errors isn't positive?** The ticket for `--confidence` would
-   time the ovens from it, which breaks rule 4, and rule 2 too if it's negative. So the counts and
-   the fit are printed, then a message in place of the whole table, and the exit code is 3. That
-   includes an oven at exactly the field's temperature, whose row would show that energy. If every
-   oven is cooler than the field, no row uses it, and the table is printed.
+1. **Should an oven that lost every unit by its first reading count toward the 5 °C?** It does now,
+   as its units are failures. But it can tell nothing, and leave the fit resting on a sensor's noise.
+   One oven with failures from 124.9 to 125.3 °C is refused. Add `150, 24, 0, 5 failed since 0`, and
+   it gives 389 eV and 1 minute at 99%, with no warning. Not counting such an oven would also refuse
+   the log with failures from 84.5 to 85 °C and a lost oven at 175, which you asked to have fitted.
 
 ## Rules that must always hold
 1. An oven time covers the field life that I asked for, and one minute less wouldn't. At a
@@ -22,6 +22,7 @@
 9. A time at a confidence is never shorter than that oven's time at a lower confidence, or with none.
 10. I never get an energy or a time from failures that are all less than 5 °C apart.
 11. A log that isn't empty, and whose last byte isn't a line feed, is never read without a warning.
+12. A log with a clear peak is never refused as not settling, within the limits that README.md gives.
 
 ## Other rules
 - An energy below 0.00005 eV, which would print as 0.0000, is refused as not positive. No larger
@@ -56,7 +57,7 @@
 - If `--field-hours`, `--use-temp`, `--shape` or `--confidence` is given twice, the last one counts.
   An earlier one is ignored, even if its value is wrong.
 - At a confidence, an oven at exactly the field's temperature shows the lower energy, as a hotter
-  one does.
+  one does. So it gets no table if that energy isn't positive.
 - An oven that's cooler than the field is allowed, and gets a time longer than the field life.
 - Ovens are listed coolest first, and each only once. The log's ovens are those on its used lines,
   including any in which nothing failed.

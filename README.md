@@ -148,7 +148,7 @@ command line and the log's text, adding up the counts, and printing the fit and 
 | Every unit on a used line goes into the model once, with its own temperature and hours, even if the line repeats another. So does a reading's earlier hour. | Converting the temperatures and hours to the model's scales is only tested. |
 | A shape that you gave is the fit's shape, and no other shape is marked as given. No fit has a shape below 0.00005. | That the energy is fitted at that shape is only tested. |
 | No energy and no time comes from failures that are all less than 5 °C apart. | The proof allows a billionth of a degree for rounding. That exactly 5 as written is enough, and any less isn't, is only tested, to 12 decimals. |
-| A fit is refused only for the reason given: no failures, failures less than 5 °C apart, not settling, or an energy below 0.00005 eV. You're told the reason, and get no energy and no times. | "Not settling" means that the program found no peak at a shape clearly above zero. The log may still have one. Failures whose 1/kT is within 0.000001 per eV are too close as well, which only matters above 240,000 °C. |
+| A fit is refused only for the reason given: no failures, failures less than 5 °C apart, not settling, or an energy below 0.00005 eV. You're told the reason, and get no energy and no times. | "Not settling" means that the program found no clear peak at a shape clearly above zero. The log may still have one. Failures whose 1/kT is within 0.000001 per eV are too close as well, which only matters above 240,000 °C. |
 | Each oven time is the smallest whole number of minutes that covers the field hours, at that row's unrounded acceleration. A row has no time only if 2^53 minutes aren't enough. | That the acceleration matches the Arrhenius formula is only tested. One below about 1e-308 counts as zero. |
 | At a confidence, each oven is timed from the fitted energy less z standard errors, or plus them if it's cooler than the field. Without one, it's timed from the fitted energy. | It isn't proved that times at P% confidence are long enough P% of the time. |
 | At a confidence, the table is refused exactly when one of its ovens would be timed from an energy that's below 0.00005 eV or isn't finite. You're told so. | |
@@ -157,15 +157,16 @@ command line and the log's text, adding up the counts, and printing the fit and 
 | The table has each oven that you named, or else each oven on a used line, even one with only survivors. Each is there once, coolest first, with its own minutes in full, and at a confidence its own energy. | Printing the heading and the acceleration, and laying out the table, are only tested. |
 | The output is the counts, then any fit, then the table if you asked for one, and nothing else. It stops early only at a refusal, or if reading or writing fails. | |
 | A fit whose 95% interval reaches zero comes with a warning, or else the exit code is 2. | |
-| The exit codes are as above. In particular, 0 and 1 mean that all the results were printed, and 3 and 4 are given even if lines were rejected. | The code for a wrong command line is only tested. |
+| The exit codes are as above. In particular, 0 and 1 mean that all the results were printed, and 3 and 4 are given even if lines were rejected. | The code for a wrong command line is only tested. `--help` exits with 101 if it can't be written. |
 
 **Checked on every run:** before it prints a fit, the program checks that:
 - The energy is at least 0.00005 eV, and the shape is above zero.
 - The hours and ovens of any readings allow a peak.
 - The likelihood curves down in every direction at the fit, and one more Newton step would barely
   move it.
+- The peak isn't so flat that rounding could move the energy by 0.00005 eV.
 
-It's proved that these checks are never skipped. The arithmetic in the last two is only tested, and
+It's proved that these checks are never skipped. The arithmetic in the last three is only tested, and
 so is that they look at the right likelihood.
 
 **Only tested,** besides what's named above:
@@ -176,14 +177,13 @@ so is that they look at the right likelihood.
 - That splitting or reordering readings leaves the fit the same, and that a very short gap gives
   the fit of failures at that hour.
 - That a log with no scatter at all in its lives doesn't settle, and that a search gets just 100 steps.
-- That a log with a peak does settle, even a lopsided one or one with almost no scatter.
-  One with so little scatter that its shape would be
-  above about 50,000 may still be reported as not settling. So may readings whose peak is too flat
-  to find: when they barely tell the shape or the energy, when their counts differ a trillionfold,
-  or when a given shape of 10 or more suits them very badly. Near that limit, a standard error of
-  thousands of eV can be off in its fourth digit. With `--shape`, a few logs that have a clear peak
-  are refused too. That's a known bug, and REVIEWS.md has examples.
-- A log of a million lines, which takes about a second, or five if the fit doesn't settle.
-- A million readings. They take under a second if they share a few hours, and about four if each has
-  its own. With a large `--shape`, those can take half a minute, and a search that doesn't settle
-  longer.
+- That a log with a peak does settle, even a lopsided one, one with almost no scatter, one with cold
+  survivors or one whose hottest oven had lost every unit by its first reading. One with so little
+  scatter that its shape would be above about 50,000 may still be reported as not settling. So may
+  readings whose peak is too flat to find: when they barely tell the shape or the energy, when their
+  counts differ a trillionfold, or when a given shape of 10 or more suits them very badly. Near that
+  limit, a standard error of thousands of eV can be off in its fourth digit. With units within a
+  billionth of a degree of absolute zero, an energy that isn't positive may be reported that way too.
+- A log of a million lines, which takes about a second, or five with a large `--shape`.
+- A million readings. They take under a second if they share a few hours, and about five if each has
+  its own. With a large `--shape`, those can take fifteen, and a search that doesn't settle longer.

@@ -1,5 +1,8 @@
 # Reviews
 
+Bugs 1 to 3 below are fixed, and questions 1 to 5 are settled. The two logs under "More cases for
+bug 2" are now refused, since their failures are less than 5 °C apart. Bug 4 is still open.
+
 ## 2027-01-07, of 0ce44aa
 
 Two bugs, in both of which `--shape` refuses a log that has a clear peak. Neither gives a wrong time.

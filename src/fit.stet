@@ -88,6 +88,9 @@ pub fn fit(observations: [Observation], given_shape: GivenShape? = none) -> Fit 
     identical(checked, pool.pool(observations)) and is_shape_given == (given_shape is not none)
   }
 
+  // Nor is one given unless its peak was checked to be sharp enough to find.
+  claim if succeeds { Model.is_too_flat returned false }
+
   // Each refusal is given only for its own reason.
   claim (fails :no_failures) == not has_failures(observations)
   claim (fails :one_temperature) == (has_failures(observations) and not has_two_ovens(observations))

@@ -101,10 +101,15 @@ pub type FailureLog {
 pub fn FailureLog.of(contents: [u8]) -> FailureLog {
   claim result.may_be_cut_short == (contents.size > 0 and contents[contents.size - 1] != '\n')
 
-  // No line is skipped, changed or made up.
+  // Each line is recorded as it reads, under its own number, and none is made up.
   claim result.line_count == contents.lines().size
   claim every index, line in contents.lines() {
-    FailureLog.add_line(line: without_byte_order_mark(index, line)) called
+    match read_line(without_byte_order_mark(index, line)) {
+      :used(observation) => any entry in result.entries {
+        identical(entry, Entry { line_number: index + 1, observation })
+      }
+      :rejected(problem) => result.rejections.has(Rejection { line_number: index + 1, problem })
+    }
   }
 
   var log = FailureLog { may_be_cut_short: contents.last() is some(byte) and byte != '\n' }

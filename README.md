@@ -18,8 +18,12 @@ Build it with `stet build`, which writes tmp/main. Then:
         125        452.13     1163
         150       2458.49      214
 
-It times the ovens in the log, unless you name others, as in `--oven 135 --oven 140`. Without
+It times the ovens in the log, unless you name others, as in `--oven 135 --oven 140`. An oven that's
+cooler than the field is allowed, and gets a time longer than the field life. Without
 `--field-hours` and `--use-temp`, it prints only the fit. Without a file, it reads standard input.
+
+The times come from the energy and the acceleration before they're rounded for printing. If the 95%
+interval reaches zero, you get the results with a warning, and the exit code stays the same.
 
 ## Times at a confidence
 The times above have no margin, so about half of such times are too short. To allow for the
@@ -66,6 +70,10 @@ noise from a real difference, so the hottest and the coolest failure must be at 
 there's no fit. Survivors, readings with 0 failed and rejected lines don't widen that gap. In a log
 that passes, each line keeps its own temperature.
 
+The 5 °C rule doesn't catch all such noise. An oven that lost every unit by its first reading counts
+toward the gap, though it may tell nothing about the energy. Such an oven can let a sensor's noise
+through, and give an absurd energy and a time of 1 minute, with no warning.
+
 A fourth field that's empty, or only spaces, counts as none, so a spreadsheet's `105,6.5,0,` is one
 failure. A line with five fields is rejected, even if the fifth is empty.
 
@@ -88,7 +96,8 @@ samples/readings.csv, which began with 500 units:
 
 The count is a whole number, zero or more. The earlier hour is zero or more, and below the line's
 hours. Each line stands alone, so gaps may overlap, and readings mix with other lines in any order.
-A reading with 0 failed is used, and its oven is timed, even if no unit was taken out.
+A reading with 0 failed is used, and its oven is timed, even if no unit was taken out. A reading
+with no units at all doesn't affect the fit.
 
 ## A known shape
 One reading at the same hour in every oven can't tell the Weibull shape from the energy. If you know
@@ -132,6 +141,9 @@ the energy, with no margin for its uncertainty.
 | 2 | The command line is wrong, or the log couldn't be read, or the output or a message couldn't be written. |
 | 3 | There's no fit: it didn't settle, its energy isn't positive, or the log doesn't have failures at least 5 °C apart. Or there's a fit but no table, since the energy's bound at `--confidence` isn't positive. |
 | 4 | An oven would need more than 2^53 minutes, so it has no time. |
+| 101 | The text of `--help` couldn't be written. |
+
+If several codes apply, 3 or 4 is given in place of 1, and 2 is given whenever output was lost.
 
 ## How far to trust it
 **The rules below are proved, but the fit's numbers aren't.** The likelihood, the energy and shape
@@ -157,7 +169,7 @@ command line and the log's text, adding up the counts, and printing the fit and 
 | The table has each oven that you named, or else each oven on a used line, even one with only survivors. Each is there once, coolest first, with its own minutes in full, and at a confidence its own energy. | Printing the heading and the acceleration, and laying out the table, are only tested. |
 | The output is the counts, then any fit, then the table if you asked for one, and nothing else. It stops early only at a refusal, or if reading or writing fails. | |
 | A fit whose 95% interval reaches zero comes with a warning, or else the exit code is 2. | |
-| The exit codes are as above. In particular, 0 and 1 mean that all the results were printed, and 3 and 4 are given even if lines were rejected. | The code for a wrong command line is only tested. `--help` exits with 101 if it can't be written. |
+| The exit codes are as above. In particular, 0 and 1 mean that all the results were printed, and 3 and 4 are given even if lines were rejected. | The code for a wrong command line is only tested, and 101 isn't proved. |
 
 **Checked on every run:** before it prints a fit, the program checks that:
 - The energy is at least 0.00005 eV, and the shape is above zero.

@@ -1,6 +1,4 @@
-fn fit_of(energy: Energy, energy_error: F64) -> Fit {
-  Fit { energy, energy_error, shape: 1.0, shape_error: 0.1 }
-}
+import ./fit { fit_of }
 
 // Simpson's rule, for the chance that a standard normal variable is below z.
 fn normal_share_below(z: F64) -> F64 {

@@ -40,34 +40,27 @@ expect read_marker("{each("-3", "1.5", "six", "6\t", "9223372036854775808")} fai
 expect read_marker("6 failed since {each("48", "49", "-1", "nan", "24h", "\t24")}")
   == :rejected(:bad_since)
 
-test "an observation reads back as it was written" (observation: Observation) {
-  marker = match observation.finding {
-    :failure => ""
-    :no_failure => ", no failure"
-    :reading(reading) => ", {reading.failed} failed since {reading.since}"
-  }
-
-  line = "{observation.oven}, {observation.hours}, {observation.still_running}{marker}"
-  expect read_line(line) == :used(observation)
-}
-
-test "a sheet's row of four columns reads back, and a fifth is rejected" (
-  observation: Observation,
-) {
+// Returns the four fields of an observation's line. The fourth is empty for a single failure.
+fn fields_of(observation: Observation) -> List<Text> {
   marker = match observation.finding {
     :failure => ""
     :no_failure => "no failure"
     :reading(reading) => "{reading.failed} failed since {reading.since}"
   }
 
+  ["{observation.oven}", "{observation.hours}", "{observation.still_running}", marker]
+}
+
+test "an observation reads back as it was written" (observation: Observation) {
+  line = fields_of(observation).filter(field => not field.is_empty()).join(", ")
+  expect read_line(line) == :used(observation)
+}
+
+test "a sheet's row of four columns reads back, and a fifth is rejected" (
+  observation: Observation,
+) {
   padding = each("", " ", "   ", "\t")
-  cells: List<Text> = [
-    "{observation.oven}",
-    "{observation.hours}",
-    "{observation.still_running}",
-    marker,
-  ]
-  row = cells.map(cell => "{padding}{cell}").join(",")
+  row = fields_of(observation).map(field => "{padding}{field}").join(",")
   expect read_line(row) == :used(observation)
   expect read_line("{row},{padding}") == :rejected(:wrong_field_count)
 }

@@ -10,6 +10,11 @@ fn survivors(oven: Celsius, hours: Hours, still_running: Count) -> List<Observat
   [Observation { oven, hours, still_running, finding: :no_failure }]
 }
 
+// Returns a fit for the tests of other modules, to which only the energy and its error matter.
+pub fn fit_of(energy: Energy, energy_error: F64 = 0.1) -> Fit {
+  Fit { energy, energy_error, shape: 1.0, shape_error: 0.1 }
+}
+
 fn Fit.fitted_shape_error(self) -> F64 { @shape_error else panic("the shape was fitted") }
 
 // Nelson and Hahn's life test of motor insulation. The textbook fit has a slope of 9.72 against
@@ -208,7 +213,7 @@ test "a log that has a peak settles, however lopsided it is" (seed: u32) {
     log += survivors(oven, 10.0.pow(rng.float() * 8.0 - 3.0), 10.pow(rng.below(10)))
   }
 
-  _ = fit(log) catch :not_positive { return }
+  expect_settles(log, none)
 }
 
 // A random search found these. Each took over 350 steps when an overshoot could only be damped, and
@@ -447,7 +452,7 @@ test "a log settles at any given shape, however badly that suits it" (seed: u32)
     log += found(oven, hours * rng.float(), hours, rng.below(20), rng.below(1000))
   }
 
-  _ = fit(log, each(0.01, 3.0, 30.0, 100.0)) catch :not_positive { return }
+  expect_settles(log, each(0.01, 3.0, 30.0, 100.0))
 }
 
 // These figures are from a separate program, which worked to 60 digits.
@@ -696,6 +701,7 @@ test "however flat a peak is, any energy that's given is the peak's own" (seed: 
   }
 }
 
+// A search that ends at an energy that isn't positive has settled too.
 fn expect_settles(log: [Observation], shape: GivenShape?) {
   _ = fit(log, shape) catch :not_positive { return }
 }

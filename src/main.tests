@@ -119,21 +119,31 @@ test "rejected lines are listed, and leave the fit as it was" with scenarios {
   })
 }
 
-fn expect_refusal(log: Str, refusal: fit.Refusal) {
-  count = log.lines().size
-  expect run_command(one_year, input: log) == CommandResult {
+// These are written out, so that a change to the program's own wording is noticed.
+const no_failures = "burnin: the log has no failures to fit\n"
+const too_close = "burnin: a fit needs failures at two or more temperatures, at least 5 °C apart\n"
+const unsettled = "burnin: the fit didn't settle. The log may need more failures, at different hours, or a known shape from --shape\n"
+const unsettled_at_shape = "burnin: the fit didn't settle at the given shape\n"
+
+const not_positive =
+  "burnin: the fitted activation energy isn't positive, so heat doesn't speed up failures\n"
+
+// Expects every line to be used, and only the counts and these messages to be printed.
+fn expect_refusal(arguments: Str, log: Str, failed: Int, running: Int, messages: Str) {
+  expect run_command(arguments, input: log) == CommandResult {
     exit_code: 3,
-    stdout: "Lines: {count} used, 0 rejected\nUnits: {count} failed, 0 still running\n",
-    stderr: "burnin: {refusal.message}\n",
+    stdout: "Lines: {log.lines().size} used, 0 rejected\n"
+      + "Units: {failed} failed, {running} still running\n",
+    stderr: messages,
   }
 }
 
 test "a refused fit isn't printed, and gives no oven times" with scenarios {
   with_tool(() => {
-    expect_refusal("", :no_failures)
-    expect_refusal("100,5,0\n100,9,0\n", :one_temperature)
-    expect_refusal("100,50,0\n150,5,0\n", :unsettled)
-    expect_refusal("100,1,0\n100,7,0\n150,10,0\n150,70,0\n", :not_positive)
+    expect_refusal(one_year, "", 0, 0, no_failures)
+    expect_refusal(one_year, "100,5,0\n100,9,0\n", 2, 0, too_close)
+    expect_refusal(one_year, "100,50,0\n150,5,0\n", 2, 0, unsettled)
+    expect_refusal(one_year, "100,1,0\n100,7,0\n150,10,0\n150,70,0\n", 4, 0, not_positive)
   })
 }
 
@@ -356,14 +366,6 @@ const read_once = """
 
   """
 
-fn expect_no_fit(arguments: Str, log: Str, units: Str, message: Str) {
-  run = run_command(arguments, input: log)
-  expect run.exit_code == 3 and run.stderr.contains(message)
-  expect run.stdout == "Lines: {log.lines().size} used, 0 rejected\nUnits: {units} still running\n"
-  expect run.stderr.contains("--shape")
-    == (message == "settle" and not arguments.contains("--shape"))
-}
-
 test "readings that can't be fitted are refused, with a hint if no shape was given" with scenarios {
   all_at_first = """
     105, 24, 0, 2 failed since 0
@@ -380,10 +382,12 @@ test "readings that can't be fitted are refused, with a hint if no shape was giv
 
   all_lost = "105, 168, 200, 4 failed since 0\n150, 24, 0, 6 failed since 0\n"
   with_tool(() => {
-    expect_no_fit(one_year, read_once, "93 failed, 2907", "settle")
-    expect_no_fit(one_year, all_at_first, "13 failed, 387", "settle")
-    expect_no_fit("--shape 0.5", one_oven, "11 failed, 389", "two or more")
-    expect_no_fit("{one_year} --shape 0.5", all_lost, "10 failed, 200", "settle")
+    expect_refusal(one_year, read_once, 93, 2907, unsettled)
+    expect_refusal("{one_year} --shape 0.5", all_lost, 10, 200, unsettled_at_shape)
+
+    // These two have no last line feed, so the refusal follows that warning.
+    expect_refusal(one_year, all_at_first, 13, 387, cut_short_warning(4) + unsettled)
+    expect_refusal("--shape 0.5", one_oven, 11, 389, cut_short_warning(3) + too_close)
   })
 }
 
@@ -530,7 +534,7 @@ test "the last confidence counts" with scenarios {
 test "a log with no fit is refused in the same way at a confidence" with scenarios {
   log = "125, 24, 0, 3 failed since 0\n125, 168, 190, 7 failed since 24\n"
   with_tool(() => {
-    expect_no_fit("{one_year} --confidence 90", log, "10 failed, 190", "temperatures")
+    expect_refusal("{one_year} --confidence 90", log, 10, 190, too_close)
   })
 }
 
@@ -592,12 +596,7 @@ test "one oven whose failures have their measured temperatures gets no fit" with
     """
 
   with_tool(() => {
-    expect run_command("{one_year} --confidence 99{each("", " --shape 0.5")}", input: log)
-      == CommandResult {
-        exit_code: 3,
-        stdout: "Lines: 7 used, 0 rejected\nUnits: 6 failed, 194 still running\n",
-        stderr: "burnin: a fit needs failures at two or more temperatures, at least 5 °C apart\n",
-      }
+    expect_refusal("{one_year} --confidence 99{each("", " --shape 0.5")}", log, 6, 194, too_close)
   })
 }
 

@@ -1,9 +1,7 @@
+import ./fit { fit_of }
+
 fn at_55(field_hours: FieldHours) -> Requirement {
   Requirement { field_hours, use_temperature: 55.0 }
-}
-
-fn fit_of(energy: Energy, energy_error: F64 = 0.1) -> Fit {
-  Fit { energy, energy_error, shape: 1.0, shape_error: 0.1 }
 }
 
 // The handbook example: at 0.7 eV, an hour at 125 °C is worth about 78 at 55 °C.

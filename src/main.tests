@@ -50,6 +50,22 @@ test "the log's own ovens are timed, unless others are named" with scenarios {
   })
 }
 
+test "named ovens are each timed once, coolest first, and a tie isn't rounded up" with scenarios {
+  arguments = "--field-hours 8.3 --use-temp 55 --oven 70 --oven 55 --oven 70.0"
+  with_tool(() => {
+    expect run_command(arguments, input: "\u{feff}{boards}") == CommandResult {
+      stdout: """
+        {boards_fit}
+        To cover 8.3 field hours at 55 °C:
+        Oven °C  Acceleration  Minutes
+             55          1.00      498
+             70          4.57      109
+
+        """,
+    }
+  })
+}
+
 // Returns the cells of the table that ends the output.
 fn table_rows(output: Str) -> List<List<Text>> {
   (_, some(rows)) = output.cut_text("Minutes\n") else panic("there's no table in {output}")
@@ -86,6 +102,19 @@ test "an oven that would never finish gets no time, and the others still do" wit
       "   -200          0.00  too many\n    140       1279.93       411\n"
     )
     expect run.stderr.contains("too many to count")
+
+    expect run_command("boards.csv {one_year} --oven 135 --oven -150") == CommandResult {
+      exit_code: 4,
+      stdout: """
+        {boards_fit}
+        To cover 8760 field hours at 55 °C:
+        Oven °C  Acceleration   Minutes
+           -150          0.00  too many
+            135        912.51       576
+
+        """,
+      stderr: "burnin: an oven would need more than 9007199254740992 minutes, which is too many to count\n",
+    }
   })
 }
 
@@ -139,8 +168,10 @@ fn expect_refusal(arguments: Str, log: Str, failed: Int, running: Int, messages:
 }
 
 test "a refused fit isn't printed, and gives no oven times" with scenarios {
+  all_survived = "105, 168, 200, no failure\n150, 168, 180, 0 failed since 0\n"
   with_tool(() => {
     expect_refusal(one_year, "", 0, 0, no_failures)
+    expect_refusal(one_year, all_survived, 0, 380, no_failures)
     expect_refusal(one_year, "100,5,0\n100,9,0\n", 2, 0, too_close)
     expect_refusal(one_year, "100,50,0\n150,5,0\n", 2, 0, unsettled)
     expect_refusal(one_year, "100,1,0\n100,7,0\n150,10,0\n150,70,0\n", 4, 0, not_positive)
@@ -171,6 +202,91 @@ test "a rejected line leaves the oven times, and exits 1 only if all have one" w
   })
 }
 
+test "units that last longer in the heat are refused, after a heading is rejected" with scenarios {
+  log = """
+    oven, hours, running
+    105, 3, 0
+    105, 11, 0
+    105, 40, 47
+    150, 30, 0
+    150, 95, 0
+    150, 160, 47
+
+    """
+
+  with_tool(() => {
+    expect run_command(one_year, input: log) == CommandResult {
+      exit_code: 3,
+      stdout: "Lines: 6 used, 1 rejected\nUnits: 6 failed, 94 still running\n",
+      stderr: "burnin: line 1 rejected: {failure_log.Problem.bad_temperature.message}\n"
+        + not_positive,
+    }
+  })
+}
+
+// This log has too few failures to show that heat speeds them up.
+const doubtful = """
+  105, 20, 0
+  105, 130, 0
+  105, 168, 98, no failure
+  140, 4, 0
+  140, 33, 0
+  140, 71, 0
+  140, 150, 0
+  140, 168, 96, no failure
+
+  """
+
+const doubtful_fit = """
+  Lines: 8 used, 0 rejected
+  Units: 6 failed, 194 still running
+
+  Activation energy: 0.3913 eV (standard error 0.5057, 95% interval -0.6000 to 1.3825)
+  Weibull shape: 0.6934 (standard error 0.2818)
+
+  """
+
+const interval_warning = "burnin: warning: the 95% interval reaches zero, so this log doesn't show that heat speeds up failures\n"
+
+test "a doubtful fit still gives times without a confidence" with scenarios {
+  with_tool(() => {
+    expect run_command(one_year, input: doubtful) == CommandResult {
+      stdout: """
+        {doubtful_fit}
+        To cover 8760 field hours at 55 °C:
+        Oven °C  Acceleration  Minutes
+            105          6.23    84356
+            140         17.23    30505
+
+        """,
+      stderr: interval_warning,
+    }
+  })
+}
+
+test "at a confidence, a doubtful fit gives times only for cooler ovens" with scenarios {
+  with_tool(() => {
+    expect run_command("{one_year} --confidence 90", input: doubtful) == CommandResult {
+      exit_code: 3,
+      stdout: doubtful_fit,
+      stderr: interval_warning
+        + "burnin: the energy's lower bound isn't positive at this --confidence, so there are no oven times. The log may need more failures\n",
+    }
+
+    expect run_command("--field-hours 100 --use-temp 55 --confidence 90 --oven 40", input: doubtful)
+      == CommandResult {
+        stdout: """
+          {doubtful_fit}
+          To cover 100 field hours at 55 °C, with 90% confidence:
+          Oven °C  Energy eV  Acceleration  Minutes
+               40     1.0394          0.17    34898
+
+          """,
+        stderr: interval_warning,
+      }
+  })
+}
+
 test "a fit that can't be told from zero comes with a warning" with scenarios {
   with_tool(() => {
     run = run_command("", input: "100,10,0\n100,70,0\n150,9,0\n150,60,0\n")
@@ -194,6 +310,8 @@ test "a log that can't be opened is an error" with scenarios {
   with_tool(() => {
     expect run_command("x")
       == CommandResult { exit_code: 2, stderr: "burnin: \"x\": no such file or folder\n" }
+    expect run_command("missing.csv {one_year}")
+      == CommandResult { exit_code: 2, stderr: "burnin: \"missing.csv\": no such file or folder\n" }
   })
 }
 

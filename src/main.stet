@@ -143,9 +143,9 @@ fn run(options: Options) -> Outcome {
   claim after read_log returned log {
     complain failed _
       or if log.may_be_cut_short {
-        complain(report.describe_cut(log.line_count)) returned _
+        complain(report.cut_short_warning(log.line_count)) returned _
       } else {
-        report.describe_cut never called
+        report.cut_short_warning never called
       }
   }
 
@@ -154,7 +154,7 @@ fn run(options: Options) -> Outcome {
   claim after oven.schedule failed _ { complain(report.too_uncertain) called }
   claim if succeeds {
     after fit.fit returned fitted {
-      if report.warning(fitted) is some(warning) { complain(warning) returned _ }
+      if report.interval_warning(fitted) is some(warning) { complain(warning) returned _ }
     }
   }
 
@@ -168,7 +168,7 @@ fn run(options: Options) -> Outcome {
     complain(report.describe_rejection(rejection))
   }
 
-  if log.may_be_cut_short { complain(report.describe_cut(log.line_count)) }
+  if log.may_be_cut_short { complain(report.cut_short_warning(log.line_count)) }
   io.write_stdout(report.describe_log(log))
 
   observations = log.observations()
@@ -178,7 +178,7 @@ fn run(options: Options) -> Outcome {
   }
 
   io.write_stdout(report.describe_fit(fitted))
-  if report.warning(fitted) is some(warning) { complain(warning) }
+  if report.interval_warning(fitted) is some(warning) { complain(warning) }
 
   // This keeps the proof about the whole report from needing a long search.
   prove io.printed() == report.describe_log(log).bytes + report.describe_fit(fitted).bytes
@@ -197,9 +197,7 @@ fn run(options: Options) -> Outcome {
 
     io.write_stdout(report.describe_schedule(need, runs))
     if runs.any(run => run.minutes is none) {
-      complain(
-        "an oven would need more than {oven.max_minutes} minutes, which is too many to count"
-      )
+      complain(report.too_many_minutes)
       return :oven_too_slow
     }
   }

@@ -1,4 +1,5 @@
-// Words the results.
+// Words the results and the messages of a run. The reasons for rejecting a line or refusing a fit
+// are worded beside their cases, in `Problem` and `Refusal`.
 import unicode
 import ./failure_log { FailureLog, Rejection }
 import ./fit { Fit }
@@ -9,12 +10,23 @@ const errors_for_95_percent = 1.959964
 
 pub const too_uncertain = "the energy's lower bound isn't positive at this --confidence, so there are no oven times. The log may need more failures"
 
+pub const too_many_minutes: Text =
+  "an oven would need more than {oven.max_minutes} minutes, which is too many to count"
+
 pub fn describe_rejection(rejection: Rejection) -> Text {
   "line {rejection.line_number} rejected: {rejection.problem.message}"
 }
 
-pub fn describe_cut(last_line_number: Int) -> Text {
+pub fn cut_short_warning(last_line_number: Int) -> Text {
   "warning: line {last_line_number} has no line ending, so the log may have been cut short"
+}
+
+pub fn interval_warning(fitted: Fit) -> Str? {
+  claim (result is none) == (energy_interval(fitted).0 > 0.0)
+
+  (low, _) = energy_interval(fitted)
+  if low > 0.0 { return none }
+  "warning: the 95% interval reaches zero, so this log doesn't show that heat speeds up failures"
 }
 
 pub fn describe_log(log: FailureLog) -> Text {
@@ -36,14 +48,6 @@ pub fn describe_fit(fitted: Fit) -> Text {
     + " (standard error {fitted.energy_error.to_fixed(4)},"
     + " 95% interval {low.to_fixed(4)} to {high.to_fixed(4)})\n"
     + "Weibull shape: {fitted.shape.to_fixed(4)} ({shape_note})\n"
-}
-
-pub fn warning(fitted: Fit) -> Str? {
-  claim (result is none) == (energy_interval(fitted).0 > 0.0)
-
-  (low, _) = energy_interval(fitted)
-  if low > 0.0 { return none }
-  "warning: the 95% interval reaches zero, so this log doesn't show that heat speeds up failures"
 }
 
 fn energy_interval(fitted: Fit) -> (F64, F64) {

@@ -1,8 +1,8 @@
 import ./fit { fit_of }
 
 // The interval reaches zero once the standard error is just over half of 0.98 eV.
-expect warning(fit_of(0.98, 0.4999)) is none
-expect warning(fit_of(0.98, each(0.5001, F64.infinity(), F64.nan()))) is not none
+expect interval_warning(fit_of(0.98, 0.4999)) is none
+expect interval_warning(fit_of(0.98, each(0.5001, F64.infinity(), F64.nan()))) is not none
 
 test "the units still running are added up exactly, however many there are" {
   log = FailureLog.of("125, 10, 9223372036854775807\n".repeat(2))

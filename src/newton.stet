@@ -29,8 +29,11 @@ const level_share = 0.6
 // This is enough to find any power of two for a step's length, and then its digits.
 const max_lengths = 60
 
-// Returns none if the search doesn't settle, or if it takes the first number above `first_limit`.
-// The tolerances suit inputs that are scaled to about 1.
+// Returns none if the search doesn't settle. The tolerances suit inputs that are scaled to about 1.
+//
+// It also gives up once the first number is above `first_limit`. That's only there for a fitted
+// Weibull shape, which the first number stands for. If the lives have no scatter, the shape grows
+// without end, and far enough out rounding error would pass for a peak.
 pub fn find_peak(
   start: Vector,
   f: fn([Curved; 3]) -> Curved,
@@ -96,14 +99,19 @@ fn climb(from: Point, f: fn([Curved; 3]) -> Curved) -> Point? {
 
     power = match (too_short, too_long) {
       (some(low), some(high)) => (low + high) / 2.0
-      (some(_), none) => 2.0 * power + 1.0
-      (none, _) => 2.0 * power - 1.0
+      (some(_), none) => power + stride(power)
+      (none, _) => power - stride(power)
     }
   }
 
   // The function never levels off, or its slopes are only rounding error.
   none
 }
+
+// Returns how far to move the power while every length so far has erred the same way. The strides
+// double, so the powers go 0, 1, 3, 7, 15 or 0, -1, -3, -7, -15, and span a float's whole range in
+// about ten tries.
+fn stride(power: F64) -> F64 { power.abs() + 1.0 }
 
 fn uphill_step(from: Point) -> Vector? {
   if finite_step(from.curvature, from.slopes) is some(step) { return step }

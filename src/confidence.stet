@@ -44,7 +44,7 @@ pub fn energy_for(
   level = confidence else return fitted.energy
   margin = level.errors * fitted.energy_error
   bound = if oven < use_temperature { fitted.energy + margin } else { fitted.energy - margin }
-  if bound < fit.least_positive_energy { return none }
+  if bound < units.least_positive_energy { return none }
   Energy.of(bound)
 }
 

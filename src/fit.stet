@@ -5,42 +5,26 @@ import extra/dual { Dual, Elementary }
 import ./failure_log { Observation }
 import ./matrix { Vector }
 import ./newton { Point }
+import ./oven_gap { has_failures, has_two_ovens }
 import ./pool
 import ./reading
+import ./refusal { Refusal }
 import ./separation
-import ./units { Celsius, Energy }
+import ./units { Energy }
 
 pub type GivenShape = F64 where 0.01 <= it <= 100.0, "has to be from 0.01 to 100"
 
 // Each error is one standard error. A shape that was given has none.
 pub data Fit { energy: Energy, energy_error: F64, shape: F64, shape_error: F64? }
 
-pub table Refusal    | message: Str {
-  no_failures        | "the log has no failures to fit"
-  one_temperature    | "a fit needs failures at two or more temperatures, at least 5 °C apart"
-  unsettled          | "the fit didn't settle. The log may need more failures, at different hours, or a known shape from --shape"
-  unsettled_at_shape | "the fit didn't settle at the given shape"
-  not_positive       | "the fitted activation energy isn't positive, so heat doesn't speed up failures"
-}
-
-// Anything less prints as 0.0000 eV. Without this margin, rounding error could pass off an energy
-// of exactly zero as positive.
-pub const least_positive_energy = 0.00005
-
-// Readings can put the peak at a shape of exactly zero, so the shape has the same margin. Rounding
-// error grows with a shape's standard error, so the margin does too once that's above 1.
+// Readings can put the peak at a shape of exactly zero, so the shape needs a margin, as the energy
+// does. Rounding error grows with a shape's standard error, so the margin does too once that's
+// above 1.
 const least_positive_shape = 0.00005
 
 // With no scatter in the lives, the shape grows without end. The search stops here, well before
 // rounding error could pass for a peak.
 const steepest_fitted_shape = 1e6
-
-// A smaller gap between two failures' temperatures, in °C, could be a sensor's noise.
-const least_oven_gap = 5.0
-
-// The energy's rounding error grows as the gap in coldness shrinks, and has to stay in the margin
-// above. Ovens that are 5 °C apart only come this close above 240,000 °C.
-const coldness_tolerance = 1e-6
 
 pub fn fit(observations: [Observation], given_shape: GivenShape? = none) -> Fit {
   // The claims write the limits out, so that changing a constant above breaks one of them.
@@ -107,7 +91,7 @@ pub fn fit(observations: [Observation], given_shape: GivenShape? = none) -> Fit 
     }
   }
 
-  check_failures(observations)
+  oven_gap.check_failures(observations)
   pooled = pool.pool(observations)
   unsettled: Refusal = if given_shape is none { :unsettled } else { :unsettled_at_shape }
   if separation.has_no_peak(pooled, given_shape is not none) { fail unsettled }
@@ -121,7 +105,7 @@ pub fn fit(observations: [Observation], given_shape: GivenShape? = none) -> Fit 
   if shape_error is some(error) and not is_above_zero(shape.v, error) { fail unsettled }
   energy_error = standard_error(peak, energy.d)
   if model.is_too_flat(peak.at, energy_error) { fail unsettled }
-  if energy.v < least_positive_energy { fail Refusal.not_positive }
+  if energy.v < units.least_positive_energy { fail Refusal.not_positive }
   Fit {
     energy: Energy.of(energy.v) else panic("the energy at a peak is finite"),
     energy_error,
@@ -130,71 +114,10 @@ pub fn fit(observations: [Observation], given_shape: GivenShape? = none) -> Fit 
   }
 }
 
-fn check_failures(observations: [Observation]) {
-  claim (fails :no_failures) == not has_failures(observations)
-  claim succeeds == has_two_ovens(observations)
-
-  failures = observations.filter(each => each.failed() > 0)
-  coolest = failures.min_by(each => each.oven) else fail Refusal.no_failures
-  hottest = failures.max_by(each => each.oven) else fail Refusal.no_failures
-  prove are_outermost_failures(coolest, hottest, observations)
-
-  // A tie can be between 0 and -0, which are different floats.
-  prove every a: Celsius, b: Celsius {
-    if a == coolest.oven and b == hottest.oven {
-      are_two_ovens(a, b) == are_two_ovens(coolest.oven, hottest.oven)
-    }
-  } by {
-    equal_ovens_agree(a, b, coolest.oven, hottest.oven)
-  }
-
-  if not are_two_ovens(coolest.oven, hottest.oven) { fail Refusal.one_temperature }
-}
-
-fn are_two_ovens(coolest: Celsius, hottest: Celsius) -> Bool {
-  claim if result { hottest - coolest >= 4.999999999 }
-  claim if result { units.coldness(coolest) > units.coldness(hottest) + 1e-6 }
-  claim if hottest - coolest >= 5.0 and units.coldness(coolest) > units.coldness(hottest) + 1e-6 {
-    result
-  }
-
-  // Reading a temperature rounds it to a float, which leaves 123.2 and 128.2 just under 5 apart.
-  rounding = (coolest.abs() + hottest.abs()) * (F64.epsilon() / 2.0)
-  hottest - coolest >= least_oven_gap - rounding
-    and units.coldness(coolest) > units.coldness(hottest) + coldness_tolerance
-}
-
-proof fn equal_ovens_agree(a: Celsius, b: Celsius, c: Celsius, d: Celsius) {
-  claim if a == c and b == d { are_two_ovens(a, b) == are_two_ovens(c, d) }
-}
-
 fn is_above_zero(shape: F64, error: F64) -> Bool {
   claim result == (shape >= 0.00005 and shape >= 0.00005 * error)
 
   shape >= least_positive_shape and shape >= least_positive_shape * error
-}
-
-spec fn has_failures(observations: [Observation]) -> Bool {
-  any each in observations { each.failed() > 0 }
-}
-
-spec fn has_two_ovens(observations: [Observation]) -> Bool {
-  any coolest in observations {
-    any hottest in observations {
-      are_outermost_failures(coolest, hottest, observations)
-        and are_two_ovens(coolest.oven, hottest.oven)
-    }
-  }
-}
-
-spec fn are_outermost_failures(
-  coolest: Observation,
-  hottest: Observation,
-  log: [Observation],
-) -> Bool {
-  coolest.failed() > 0 and hottest.failed() > 0 and every each in log {
-    if each.failed() > 0 { coolest.oven <= each.oven <= hottest.oven }
-  }
 }
 
 // The delta method, for a quantity with these slopes. The parameters' covariance is the inverse of
@@ -393,7 +316,7 @@ fn Model.first_guess(self, time_slope: F64) -> Vector {
 // may round to zero far from the peak.
 fn Model.is_too_flat(self, peak: Vector, energy_error: F64) -> Bool {
   pull = @fitted_shape(peak) * @cold_axis.span * @samples.sum(sample => sample.pull(peak))
-  F64.epsilon() * pull * energy_error.powi(2) > least_positive_energy
+  F64.epsilon() * pull * energy_error.powi(2) > units.least_positive_energy
 }
 
 fn Model.fitted_shape<T: Elementary>(self, parameters: [T; 3]) -> T {

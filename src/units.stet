@@ -6,6 +6,10 @@ pub type Hours = F64 where 0.0 < it <= F64.max_value()
 // An activation energy, in electronvolts.
 pub type Energy = F64 where 0.0 < it <= F64.max_value()
 
+// Anything less prints as 0.0000 eV. Without this margin, rounding error could pass off an energy
+// of exactly zero as positive.
+pub const least_positive_energy = 0.00005
+
 const boltzmann_ev_per_kelvin = 8.617333262e-5
 
 // Returns 1/kT. By the Arrhenius law, life is proportional to exp(energy * coldness).

@@ -31,6 +31,15 @@ pub fn Observation.failed(self) -> Count {
 
 pub fn Observation.has_units(self) -> Bool { @failed() > 0 or @still_running > 0 }
 
+// Returns the last hour at which a line's failures are known to have worked, unless that's 0.
+pub fn Observation.last_worked(self) -> F64? {
+  match @finding {
+    :failure => @hours
+    :reading(reading) if reading.failed > 0 and reading.since > 0.0 => reading.since
+    :reading(_) | :no_failure => none
+  }
+}
+
 pub table Problem   | message: Str {
   not_utf8          | "the line isn't UTF-8 text"
   blank             | "the line is blank"

@@ -2,6 +2,7 @@
 // t hours with probability exp(-(t / life) ^ shape), where life is proportional to exp(energy /
 // kT).
 import extra/dual { Dual, Elementary }
+import ./axes { Axes }
 import ./failure_log { Observation }
 import ./matrix { Vector }
 import ./newton { Point }
@@ -9,6 +10,7 @@ import ./oven_gap { has_failures, has_two_ovens }
 import ./pool
 import ./reading
 import ./refusal { Refusal }
+import ./sample { Sample, stands_for }
 import ./separation
 import ./units { Energy }
 
@@ -127,125 +129,25 @@ fn standard_error(peak: Point, slopes: Vector) -> F64 {
   matrix.dot(slopes, spread).sqrt()
 }
 
-// Shifts and shrinks a quantity to about -1..1. Unscaled, every oven has nearly the same coldness,
-// and the energy is hard to tell from the offset.
-type Axis { center: F64, span: F64 }
-
-fn Axis.around(center: F64, values: [F64]) -> Axis {
-  claim every value in values { result.reaches(value) }
-
-  // The least span keeps values that are all alike from being divided by zero.
-  var span = 1.0
-  for value in values { span = max(span, (value - center).abs()) }
-  Axis { center, span }
-}
-
-fn Axis.scale(self, value: F64) -> F64 { (value - @center) / @span }
-
-spec fn Axis.reaches(self, value: F64) -> Bool { not ((value - @center).abs() > @span) }
-
-// A reading counts once for each of its failures, as if they had a line each.
-fn mean(observations: [Observation], value: fn(Observation) -> F64) -> F64 {
-  observations.sum(each => weight(each) * value(each)) / observations.sum(each => weight(each))
-}
-
-fn weight(seen: Observation) -> F64 { F64(max(seen.failed(), 1)) }
-
-// An observation on the model's axes. `units` are those that are known to have lasted until its
-// hour, and `failures` are those of them that failed just then.
-type Sample { coldness: F64, log_hours: F64, failures: F64, units: F64, found: Found? }
-
-// The failures of a reading. `gap` is how far back on the time axis they last worked, and is none
-// if that was at hour 0.
-type Found { count: F64, gap: F64? }
-
-spec fn stands_for(sample: Sample, seen: Observation, cold_axis: Axis, time_axis: Axis) -> Bool {
-  identical(sample.coldness, cold_axis.scale(units.coldness(seen.oven)))
-    and identical(sample.log_hours, time_axis.scale(seen.hours.ln()))
-    and sample.failures == (if seen.finding is :failure { 1.0 } else { 0.0 })
-    and identical(sample.units, sample.failures + F64(seen.still_running))
-    and if seen.finding is :reading(taken) and taken.failed > 0 {
-      sample.found is some(found)
-        and found.count == F64(taken.failed)
-        and match reading.log_hours_gap(taken.since, seen.hours) {
-          some(gap) => found.gap is some(scaled) and identical(scaled, gap / time_axis.span)
-          none => found.gap is none
-        }
-    } else {
-      sample.found is none
-    }
-}
-
-fn Sample.new(seen: Observation, cold_axis: Axis, time_axis: Axis) -> Sample {
-  claim stands_for(result, seen, cold_axis, time_axis)
-
-  failures = if seen.finding is :failure { 1.0 } else { 0.0 }
-  var found: Found? = none
-  if seen.finding is :reading(taken) and taken.failed > 0 {
-    gap = reading.log_hours_gap(taken.since, seen.hours)
-    found = Found { count: F64(taken.failed), gap: gap.map(each => each / time_axis.span) }
-  }
-
-  Sample {
-    coldness: cold_axis.scale(units.coldness(seen.oven)),
-    log_hours: time_axis.scale(seen.hours.ln()),
-    failures,
-    units: failures + F64(seen.still_running),
-    found,
-  }
-}
-
-fn Sample.found_count(self) -> F64 { @found?.count else 0.0 }
-
-fn Sample.log_hazard<T: Elementary>(self, parameters: [T; 3]) -> T {
-  [time_slope, cold_slope, offset] = parameters
-  time_slope * @log_hours - cold_slope * @coldness + offset
-}
-
-// About how hard these failures pull on the cold slope. A reading since 0 lets go as its failures
-// become certain.
-fn Sample.pull(self, parameters: Vector) -> F64 {
-  share = if @found is some(found) and found.gap is none {
-    dual.derivative(reading.log_chance_by, @log_hazard(parameters))
-  } else {
-    1.0
-  }
-
-  share * (@failures + @found_count()) * @coldness.abs()
-}
-
 // The parameters are [time_slope, cold_slope, offset], and the log of a unit's cumulative hazard is
 // `time_slope * log_hours - cold_slope * coldness + offset`. In those terms the log-likelihood is
 // concave, so a peak that Newton's method finds is the only one.
-type Model { samples: List<Sample>, cold_axis: Axis, time_axis: Axis, given_shape: GivenShape? }
+type Model { samples: List<Sample>, axes: Axes, given_shape: GivenShape? }
 
 fn Model.new(observations: [Observation], given_shape: GivenShape?) -> Model {
   claim result.given_shape == given_shape
 
   // Every observation is in the model once, with its own temperature, hours, units and gap.
-  claim result.samples.size == observations.size and every i, seen in observations {
-    stands_for(result.samples[i], seen, result.cold_axis, result.time_axis)
-  }
+  claim result.samples.size == observations.size
+    and every i, seen in observations { stands_for(result.samples[i], seen, result.axes) }
 
   // The axes reach every observation. Far outside them, a step that's small enough to count as
   // settled could still change a unit's hazard many times over.
-  claim every seen in observations {
-    result.cold_axis.reaches(units.coldness(seen.oven))
-      and result.time_axis.reaches(seen.hours.ln())
-  }
+  claim every seen in observations { result.axes.reach(seen) }
 
-  // The failures set the center, since a far colder survivor would round their differences away.
-  // So would a hotter oven that lost every unit at once, however little it tells.
-  hottest = separation.hottest_working_oven(observations) else panic("a log with a peak has one")
-  central = observations.filter(each => each.oven <= hottest)
-  cold_axis = Axis.around(
-    mean(central.filter(each => each.failed() > 0), each => units.coldness(each.oven)),
-    observations.map(each => units.coldness(each.oven)),
-  )
-  time_axis =
-    Axis.around(mean(central, each => each.hours.ln()), observations.map(each => each.hours.ln()))
-  samples = observations.map(each => Sample.new(each, cold_axis, time_axis))
-  Model { samples, cold_axis, time_axis, given_shape }
+  axes = Axes.of(observations)
+  samples = observations.map(each => Sample.new(each, axes))
+  Model { samples, axes, given_shape }
 }
 
 fn Model.find_peak(self) -> Point? {
@@ -260,12 +162,12 @@ fn Model.find_peak(self) -> Point? {
   shape = @given_shape else return newton.find_peak(
     @first_guess(1.0),
     parameters => @log_likelihood(parameters),
-    first_limit: steepest_fitted_shape * @time_axis.span,
+    first_limit: steepest_fitted_shape * @axes.time.span,
   )
 
   // The time slope is held where it starts. The search has three parameters all the same, so the
   // first is cut off from the likelihood, and given a peak of its own.
-  slope = shape * @time_axis.span
+  slope = shape * @axes.time.span
   newton.find_peak(@first_guess(slope), ([unused, cold_slope, offset]) => {
     @log_likelihood([unused * 0.0 + slope, cold_slope, offset]) - (unused - slope).powi(2)
   })
@@ -315,15 +217,15 @@ fn Model.first_guess(self, time_slope: F64) -> Vector {
 // whether their rounding error could move the energy by enough to show, in which case the slopes
 // may round to zero far from the peak.
 fn Model.is_too_flat(self, peak: Vector, energy_error: F64) -> Bool {
-  pull = @fitted_shape(peak) * @cold_axis.span * @samples.sum(sample => sample.pull(peak))
+  pull = @fitted_shape(peak) * @axes.cold.span * @samples.sum(sample => sample.pull(peak))
   F64.epsilon() * pull * energy_error.powi(2) > units.least_positive_energy
 }
 
 fn Model.fitted_shape<T: Elementary>(self, parameters: [T; 3]) -> T {
-  parameters[0] / @time_axis.span
+  parameters[0] / @axes.time.span
 }
 
 fn Model.energy<T: Elementary>(self, parameters: [T; 3]) -> T {
-  slope = parameters[1] / @cold_axis.span
+  slope = parameters[1] / @axes.cold.span
   if @given_shape is some(shape) { slope / shape } else { slope / @fitted_shape(parameters) }
 }

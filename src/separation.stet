@@ -6,7 +6,7 @@
 // the working marks on one side and the failed ones on the other, with any on the line itself, then
 // the hazard can be steepened about it without end, and no unit's chance falls.
 import ./failure_log { Observation }
-import ./units { Celsius }
+import ./units
 
 type Mark { coldness: F64, log_hours: F64 }
 
@@ -23,7 +23,7 @@ pub fn has_no_peak(observations: [Observation], is_shape_given: Bool) -> Bool {
   for seen in observations {
     if seen.failed() > 0 { failed.push(mark(seen, seen.hours)) }
     if seen.still_running > 0 { working.push(mark(seen, seen.hours)) }
-    if last_worked(seen) is some(hours) { working.push(mark(seen, hours)) }
+    if seen.last_worked() is some(hours) { working.push(mark(seen, hours)) }
   }
 
   // The energy could rise or fall without end.
@@ -34,28 +34,11 @@ pub fn has_no_peak(observations: [Observation], is_shape_given: Bool) -> Bool {
   if fits_line_between(working, failed) { return true }
 
   // The shape could fall to zero, which would leave no chance for any failure but one since 0.
-  observations.all(each => last_worked(each) is none) and fits_line_between(failed, working)
-}
-
-// Returns the hottest oven in which any unit is known to have worked for a while.
-pub fn hottest_working_oven(observations: [Observation]) -> Celsius? {
-  observations
-    .filter(each => each.still_running > 0 or last_worked(each) is not none)
-    .map(each => each.oven)
-    .max()
+  observations.all(each => each.last_worked() is none) and fits_line_between(failed, working)
 }
 
 fn mark(seen: Observation, hours: F64) -> Mark {
   Mark { coldness: units.coldness(seen.oven), log_hours: hours.ln() }
-}
-
-// Returns the last hour at which a line's failures are known to have worked, unless that's 0.
-fn last_worked(seen: Observation) -> F64? {
-  match seen.finding {
-    :failure => seen.hours
-    :reading(reading) if reading.failed > 0 and reading.since > 0.0 => reading.since
-    :reading(_) | :no_failure => none
-  }
 }
 
 fn is_no_colder(marks: [Mark], others: [Mark]) -> Bool {

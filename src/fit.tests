@@ -242,9 +242,8 @@ test "a log whose lives are almost all the same still settles" {
 // `fit` refuses failures that are close together, but a log that passes may still rest on them. So
 // this runs the search alone.
 fn energy_at_peak(log: [Observation]) -> F64 {
-  model = Model.new(log, none)
-  peak = model.find_peak() else panic("the search didn't settle")
-  model.energy(peak.at)
+  estimate = search.estimate(Model.new(log), none) else panic("the search didn't settle")
+  estimate.energy
 }
 
 // The energy is from a separate program, which worked to 80 digits.

@@ -3,10 +3,10 @@ import cli
 import io
 import ./confidence { Confidence }
 import ./failure_log { FailureLog }
-import ./fit { GivenShape }
+import ./fit
 import ./oven { FieldHours, Requirement }
 import ./report
-import ./units { Celsius }
+import ./units { Celsius, GivenShape }
 
 // Fits an activation energy to a log of burn-in failures, and says how many minutes each oven must
 // run to cover a field life. A log of failures that were found at readings looks like this:

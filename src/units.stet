@@ -10,6 +10,9 @@ pub type Energy = F64 where 0.0 < it <= F64.max_value()
 // of exactly zero as positive.
 pub const least_positive_energy = 0.00005
 
+// A Weibull shape that the user knows, so that it needn't be fitted.
+pub type GivenShape = F64 where 0.01 <= it <= 100.0, "has to be from 0.01 to 100"
+
 const boltzmann_ev_per_kelvin = 8.617333262e-5
 
 // Returns 1/kT. By the Arrhenius law, life is proportional to exp(energy * coldness).

@@ -1,14 +1,14 @@
 import random
 import ./failure_log { Count, Reading }
+import ./log_helpers {
+  any_count, any_hours, any_ovens, any_shape, as_readings, failures, found, log_with_energy,
+  simulated_log, simulated_readings, survivors,
+}
+import ./plain_model {
+  boltzmann, energy_between, oven_with_failures, oven_with_one_gap, plain_coldness,
+  plain_likelihood_of_readings, plain_log_likelihood,
+}
 import ./units { Celsius, Hours }
-
-fn failures(oven: Celsius, times: [Hours]) -> List<Observation> {
-  times.map(hours => Observation { oven, hours, still_running: 0, finding: :failure })
-}
-
-fn survivors(oven: Celsius, hours: Hours, still_running: Count) -> List<Observation> {
-  [Observation { oven, hours, still_running, finding: :no_failure }]
-}
 
 // Returns a fit for the tests of other modules, to which only the energy and its error matter.
 pub fn fit_of(energy: Energy, energy_error: F64 = 0.1) -> Fit {
@@ -35,15 +35,8 @@ test "the classic motorette data gives the textbook fit" {
 
 test "lives that are ten times shorter give exactly the energy that explains it" {
   fitted = fit(failures(100.0, [10.0, 70.0, 900.0]) + failures(150.0, [1.0, 7.0, 90.0]))
-  expected = 8.617333262e-5 * 10.0.ln() / (1.0 / 373.15 - 1.0 / 423.15)
+  expected = boltzmann * 10.0.ln() / (1.0 / 373.15 - 1.0 / 423.15)
   expect (fitted.energy - expected).abs() < 1e-8
-}
-
-// Returns a log whose lives at 100 °C and in a hotter oven differ by just what the energy explains.
-fn log_with_energy(energy: F64, hotter: Celsius) -> List<Observation> {
-  speedup = (energy / 8.617333262e-5 * (1.0 / 373.15 - 1.0 / (hotter + 273.15))).exp()
-  times: List<Hours> = [10.0, 70.0, 900.0]
-  failures(100.0, times) + failures(hotter, times.map(hours => hours / speedup))
 }
 
 test "an energy is given if it would print as 0.0001 or more, even from ovens that are close" {
@@ -123,45 +116,6 @@ test "any log gives a refusal or a fit made of finite numbers" (observations: Li
   for number in [fitted.energy_error, fitted.shape, fitted.fitted_shape_error()] {
     expect number.is_finite() and number > 0.0
   }
-}
-
-// A plain version of the model, in the textbook's terms, with no duals, axes or Newton steps. It
-// returns the log-likelihood at the best life scale, which has a closed form.
-fn plain_log_likelihood(log: [Observation], energy: F64, shape: F64) -> F64 {
-  var exposure = 0.0, failed = 0.0, total = 0.0
-  for line in log {
-    speedup = (energy / 8.617333262e-5 * (1.0 / 398.15 - 1.0 / (line.oven + 273.15))).exp()
-    aged = (line.hours * speedup).pow(shape)
-    exposure += aged * F64(line.still_running)
-    if line.finding is :failure {
-      exposure += aged
-      failed += 1.0
-      total += (shape * aged / line.hours).ln()
-    }
-  }
-
-  total + failed * (failed / exposure).ln() - failed
-}
-
-// Draws lives for `unit_count` units in each of three ovens. The life scale is 1,000 hours at 125
-// °C.
-fn simulated_log(
-  edit rng: random.Rng,
-  energy: F64,
-  shape: F64,
-  unit_count: Int,
-  run_hours: Hours,
-) -> List<Observation> {
-  var log = List<Observation>()
-  for oven in [100.0, 125.0, 150.0] {
-    life = 1000.0 * (energy / 8.617333262e-5 * (1.0 / (oven + 273.15) - 1.0 / 398.15)).exp()
-    lives = List.filled_by(unit_count, _ => life * (-rng.float().ln()).pow(1.0 / shape))
-    ended = lives.filter(hours => hours < run_hours)
-    for hours in ended { log += failures(oven, [hours]) }
-    if ended.size < unit_count { log += survivors(oven, run_hours, unit_count - ended.size) }
-  }
-
-  log
 }
 
 test "the fit is the plain likelihood's peak, and its errors match that peak's width" (seed: u32) {
@@ -265,7 +219,7 @@ fn log_speedup(seed: u32, hotter: Celsius) -> F64 {
     log += survivors(oven, 10.0.pow(rng.float() * 4.0 - 1.0), 10.pow(rng.below(10)))
   }
 
-  energy_at_peak(log) * (units.coldness(125.0) - units.coldness(hotter))
+  energy_at_peak(log) * (plain_coldness(125.0) - plain_coldness(hotter))
 }
 
 test "how far apart the ovens are has no say in whether the search settles" (seed: u32) {
@@ -304,32 +258,6 @@ expect fit(log_with_gap(5.0)).energy > 0.0
 
 fn log_with_gap(degrees: F64) -> List<Observation> {
   failures(125.0, [10.0, 70.0]) + failures(125.0 + degrees, [1.0, 7.0])
-}
-
-fn found(
-  oven: Celsius,
-  since: F64,
-  hours: Hours,
-  failed: Count,
-  running: Count,
-) -> List<Observation> {
-  [
-    Observation {
-      oven,
-      hours,
-      still_running: running,
-      finding: :reading(Reading { failed, since }),
-    },
-  ]
-}
-
-// Returns from 1 to a billion.
-fn any_count(edit rng: random.Rng) -> Count { 1 + rng.below(10.pow(rng.below(10))) }
-
-fn any_hours(edit rng: random.Rng) -> Hours { 10.0.pow(rng.float() * 5.0 - 1.0) }
-
-fn any_ovens(edit rng: random.Rng, count: Int) -> List<Celsius> {
-  List.filled_by(count, i => 85.0 + 20.0 * F64(i) + rng.float() * 15.0)
 }
 
 test "one reading since 0, at the same hour in every oven, doesn't settle" (seed: u32) {
@@ -464,58 +392,6 @@ test "readings are fitted at the steepest shape that may be given" {
     100.0,
   )
   expect (fitted.energy - 1.5749609).abs() < 1e-7 and (fitted.energy_error - 0.0017186).abs() < 1e-7
-}
-
-// Returns what readings at these hours would have shown of a simulated log, with a line for each.
-fn as_readings(log: [Observation], reading_hours: [Hours]) -> List<Observation> {
-  var readings = List<Observation>()
-  for oven in [100.0, 125.0, 150.0] {
-    lives = log.filter(line => line.oven == oven and line.finding is :failure)
-    var since = 0.0
-    for hours in reading_hours {
-      readings += found(oven, since, hours, lives.count(line => since < line.hours <= hours), 0)
-      since = hours
-    }
-  }
-
-  readings + log.filter(line => line.finding is :no_failure)
-}
-
-fn simulated_readings(edit rng: random.Rng) -> List<Observation> {
-  log = simulated_log(edit rng, 0.8 + rng.float() * 0.4, 0.5 + rng.float() * 2.0, 100, 2000.0)
-  as_readings(log, [100.0, 300.0, 1000.0, 2000.0])
-}
-
-// The plain model again, from the ticket's words. With readings the life scale has no closed form,
-// so this narrows in on the best one.
-fn plain_likelihood_of_readings(log: [Observation], energy: F64, shape: F64) -> F64 {
-  var low = 500.0, high = 2000.0
-  for _ in 0..60 {
-    (left, right) = (low + (high - low) / 3.0, high - (high - low) / 3.0)
-    if plain_at_life(log, energy, shape, left) < plain_at_life(log, energy, shape, right) {
-      low = left
-    } else {
-      high = right
-    }
-  }
-
-  plain_at_life(log, energy, shape, low)
-}
-
-fn plain_at_life(log: [Observation], energy: F64, shape: F64, life_at_125: F64) -> F64 {
-  log.sum(line => {
-    life =
-      life_at_125 * (energy / 8.617333262e-5 * (1.0 / (line.oven + 273.15) - 1.0 / 398.15)).exp()
-    aged = (line.hours / life).pow(shape)
-    of_failures = match line.finding {
-      :failure => (shape * aged / line.hours).ln() - aged
-      :reading(Reading { failed, since }) if failed > 0 =>
-        F64(failed) * ((-(since / life).pow(shape)).exp() - (-aged).exp()).ln()
-      :reading(_) | :no_failure => 0.0
-    }
-
-    of_failures - aged * F64(line.still_running)
-  })
 }
 
 test "readings are fitted at the plain likelihood's peak, with errors to match" (seed: u32) {
@@ -665,26 +541,6 @@ test "a level stretch of the likelihood isn't taken for its peak" {
   expect fit(log, 20.0) fails :unsettled_at_shape
 }
 
-// With two ovens at a given shape, each oven's rate of failure is fitted alone. These are the
-// ovens' lines, and the log of the rate that makes them likeliest.
-data SolvedOven { oven: Celsius, lines: List<Observation>, log_rate: F64 }
-
-// Every unit failed between two hours.
-fn oven_with_one_gap(edit rng: random.Rng, oven: Celsius, shape: F64) -> SolvedOven {
-  (since, gap) = (any_hours(edit rng), 0.1 + rng.float() * 5.0)
-  rise = shape * gap
-  SolvedOven {
-    oven,
-    lines: found(oven, since, since * gap.exp(), any_count(edit rng), 0),
-    log_rate: (rise / rise.expm1()).ln() - shape * since.ln(),
-  }
-}
-
-fn energy_between(cooler: SolvedOven, hotter: SolvedOven, shape: F64) -> F64 {
-  coldness_gap = units.coldness(cooler.oven) - units.coldness(hotter.oven)
-  (hotter.log_rate - cooler.log_rate) / (shape * coldness_gap)
-}
-
 // The steeper the shape, the flatter the peak between a reading's two hours.
 test "however flat a peak is, any energy that's given is the peak's own" (seed: u32) {
   var rng = random.new(seed)
@@ -719,7 +575,7 @@ test "a hot oven that lost every unit at once never stops a fit at a given shape
       log += found(oven, 0.0, any_hours(edit rng), any_count(edit rng), any_count(edit rng))
     }
 
-    expect_settles(log, 0.01 * 10.0.pow(rng.float() * 4.0))
+    expect_settles(log, any_shape(edit rng))
   }
 }
 
@@ -749,30 +605,18 @@ test "a hot oven that was sure to lose every unit leaves even a steep fit as it 
   }
 }
 
-// Its failures were at known hours, and its survivors were taken out at the last of those.
-fn oven_with_failures(edit rng: random.Rng, oven: Celsius, shape: F64) -> SolvedOven {
-  (last, running) = (any_hours(edit rng), any_count(edit rng))
-  times: List<Hours> = List.filled_by(1 + rng.below(4), _ => last * (1.0 - rng.float() / 2.0))
-  exposure = F64(running) + times.sum(hours => (hours / last).pow(shape))
-  SolvedOven {
-    oven,
-    lines: failures(oven, times) + survivors(oven, last, running),
-    log_rate: (F64(times.size) / exposure).ln() - shape * last.ln(),
-  }
-}
-
 test "cold survivors never stop a fit, and leave it as it was if they couldn't age" (seed: u32) {
   var rng = random.new(seed)
   cold: Celsius = each(25.0, -40.0, -196.0, -273.0)
   for _ in 0..20 {
-    shape = 0.01 * 10.0.pow(rng.float() * 4.0)
+    shape = any_shape(edit rng)
     ovens = any_ovens(edit rng, 2).map(oven => oven_with_failures(edit rng, oven, shape))
     (hours, count) = (any_hours(edit rng), any_count(edit rng))
     log = ovens[0].lines + ovens[1].lines + survivors(cold, hours, count)
     expect_settles(log, shape)
 
     energy = energy_between(ovens[0], ovens[1], shape)
-    slowdown = energy * (units.coldness(cold) - units.coldness(ovens[0].oven))
+    slowdown = energy * (plain_coldness(cold) - plain_coldness(ovens[0].oven))
     expected_failures = F64(count) * (ovens[0].log_rate + shape * (hours.ln() - slowdown)).exp()
     if energy > 0.0001 and expected_failures < 1e-20 {
       expect (fit(log, shape).energy / energy - 1.0).abs() < 1e-6

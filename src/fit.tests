@@ -63,28 +63,12 @@ test "a crowd of survivors counts the same on one line as on a thousand" {
   expect (together.energy - apart.energy).abs() < 1e-7
 }
 
-expect fit([]) fails :no_failures
-expect fit(survivors(100.0, 5.0, 9) + survivors(150.0, 5.0, 9)) fails :no_failures
-expect fit(failures(150.0, [1.0, 2.0]) + survivors(100.0, 5.0, 9)) fails :one_temperature
-
 test "lives with no scatter don't settle, since the shape grows without end" {
   expect fit(failures(100.0, [50.0]) + failures(150.0, [5.0])) fails :unsettled
   expect fit(failures(100.0, [50.0, 50.0]) + failures(150.0, [5.0, 5.0])) fails :unsettled
   expect fit(
     failures(100.0, [168.0]) + failures(150.0, [168.0, 168.0]) + survivors(100.0, 168.0, 9)
   ) fails :unsettled
-}
-
-// Each of these passed for a peak, at a shape of trillions, when the search had no limit.
-test "lives with no scatter don't settle beside cold survivors either" {
-  log = each(
-    failures(100.0, [262.0])
-      + failures(105.0, [8.26])
-      + survivors(0.0, 96.0, 1)
-      + survivors(-55.0, 24.0, 2),
-    failures(70.0, [500.0]) + failures(110.0, [96.0, 96.0]) + survivors(-40.0, 168.0, 100),
-  )
-  expect fit(log) fails :unsettled
 }
 
 test "one life in each of two ovens never passes for a peak, whatever the rounding" (seed: u32) {
@@ -170,8 +154,8 @@ test "a log that has a peak settles, however lopsided it is" (seed: u32) {
   expect_settles(log, none)
 }
 
-// A random search found these. Each took over 350 steps when an overshoot could only be damped, and
-// the energies are the ones that it then reached.
+// Newton's full step overshoots badly on these, so they settle in time only if each step's length
+// is chosen well. The energies are from a slower search, which took over 350 steps.
 test "a log whose lives are almost all the same still settles" {
   first = fit(
     failures(106.0, [1085.8, 1086.8858])
@@ -191,73 +175,6 @@ test "a log whose lives are almost all the same still settles" {
       + survivors(103.0, 9.36, 1000)
   )
   expect (second.energy - 0.0321).abs() < 0.00005
-}
-
-// `fit` refuses failures that are close together, but a log that passes may still rest on them. So
-// this runs the search alone.
-fn energy_at_peak(log: [Observation]) -> F64 {
-  estimate = search.estimate(Model.new(log), none) else panic("the search didn't settle")
-  estimate.energy
-}
-
-// The energy is from a separate program, which worked to 80 digits.
-test "ovens that are hundredths of a degree apart are refused, though the search settles" {
-  log = failures(150.02, [0.4])
-    + failures(149.99, [0.6])
-    + failures(150.0, [2.2])
-    + survivors(150.0, 24.0, 4997)
-  expect fit(log) fails :one_temperature
-  expect (energy_at_peak(log) - 17_592.3116).abs() < 0.0001
-}
-
-// With two ovens, the lives decide how much faster the hotter one is, and the temperatures only
-// decide what energy that takes. This returns the log of that speedup.
-fn log_speedup(seed: u32, hotter: Celsius) -> F64 {
-  var rng = random.new(seed), log = List<Observation>()
-  for oven in [125.0, hotter] {
-    log += failures(oven, List.filled_by(2, _ => 10.0.pow(rng.float() * 4.0 - 1.0)))
-    log += survivors(oven, 10.0.pow(rng.float() * 4.0 - 1.0), 10.pow(rng.below(10)))
-  }
-
-  energy_at_peak(log) * (plain_coldness(125.0) - plain_coldness(hotter))
-}
-
-test "how far apart the ovens are has no say in whether the search settles" (seed: u32) {
-  narrow = log_speedup(seed, 125.0 + each(5.0, 1.0, 0.01, 0.0001))
-  expect (narrow - log_speedup(seed, 150.0)).abs() < 1e-6
-}
-
-test "a survivor that was too cold to age leaves the fit as it was" {
-  oven = each(-200.0, -273.0, -273.149999, -273.14999999999)
-  log = log_with_energy(0.7, 150.0) + survivors(oven, 1.0, 1)
-  expect (fit(log).energy - 0.7).abs() < 1e-7
-}
-
-test "the same lives in ovens that differ by a rounding error are refused" {
-  times: List<Hours> = [10.0, 70.0, 900.0]
-  expect fit(failures(125.0, times) + failures(125.00000000000006, times)) fails :one_temperature
-}
-
-test "an energy of zero is never given as positive, however close the ovens are" (seed: u32) {
-  var rng = random.new(seed)
-  times: List<Hours> = List.filled_by(2 + rng.below(3), _ => 10.0.pow(rng.float() * 4.0 - 1.0))
-  cooler = each(125.0, 200_000.0, 1e9, 1e300)
-  for digits in -1..=14 {
-    hotter = cooler + 4.0 * (1.0 + rng.float()) / 10.0.powi(digits)
-    log = failures(cooler, times) + failures(hotter, times + times)
-    if hotter - cooler >= 5.0 and cooler <= 200_000.0 {
-      expect fit(log) fails :not_positive
-    } else {
-      expect fit(log) fails :one_temperature
-    }
-  }
-}
-
-expect fit(log_with_gap(each(0.0000136, 0.0000137, 4.9, 4.9999999999999))) fails :one_temperature
-expect fit(log_with_gap(5.0)).energy > 0.0
-
-fn log_with_gap(degrees: F64) -> List<Observation> {
-  failures(125.0, [10.0, 70.0]) + failures(125.0 + degrees, [1.0, 7.0])
 }
 
 test "one reading since 0, at the same hour in every oven, doesn't settle" (seed: u32) {
@@ -292,29 +209,6 @@ test "failures that are all at the first reading, or all at the last, don't sett
   }
 
   expect fit(log) fails :unsettled
-}
-
-test "two ovens don't settle if one had lost every unit by its first reading" (seed: u32) {
-  var rng = random.new(seed)
-  (lost, other) = each((105.0, 150.0), (150.0, 105.0))
-  log = found(lost, 0.0, any_hours(edit rng), any_count(edit rng), 0)
-    + found(lost, 1e4, 2e4, 0, 0)
-    + found(other, 0.0, 24.0, any_count(edit rng), 0)
-    + found(other, 24.0, 168.0, any_count(edit rng), any_count(edit rng))
-  expect fit(log) fails :unsettled
-  expect fit(log, each(0.01, 0.5, 100.0)) fails :unsettled_at_shape
-}
-
-test "a third oven that lost every unit at once leaves the fit to the other two" {
-  log = log_with_energy(0.7, 150.0)
-  expect (fit(log + found(each(400.0, 1e300), 0.0, 1e300, 50, 0)).energy - 0.7).abs() < 1e-7
-}
-
-test "a reading with 0 failed is no failure at that temperature" {
-  expect fit(found(105.0, 0.0, 24.0, 0, each(0, 9))) fails :no_failures
-  expect fit(
-    found(105.0, 0.0, 168.0, 0, 200) + found(150.0, 24.0, 168.0, 5, 189)
-  ) fails :one_temperature
 }
 
 // In each oven, one group is read once at 24 hours, and another once at a later hour. The same
@@ -494,47 +388,6 @@ test "any log gives a refusal or a finite fit at a given shape" (
   expect fitted.energy_error.is_finite() and fitted.energy_error > 0.0
 }
 
-test "a unit that was too cold to age leaves a fit of readings as it was" {
-  log = found(105.0, 0.0, 24.0, 2, 0)
-    + found(105.0, 24.0, 168.0, 3, 200)
-    + found(150.0, 0.0, 24.0, 15, 0)
-    + found(150.0, 24.0, 168.0, 20, 100)
-  cold = found(each(-200.0, -273.0, -273.149999, -273.14999999999), 0.0, each(1.0, 500.0), 0, 1)
-  shape: GivenShape? = each(none, 0.01, 0.5, 10.0)
-  expect (fit(log + cold, shape).energy - fit(log, shape).energy).abs() < 1e-6
-}
-
-// Returns the temperature that a log writes with these digits, `places` of them after the point.
-fn written(digits: Int, places: Int) -> Celsius {
-  "{digits}e-{places}".to_float() else panic("that's a number")
-}
-
-// The gap is worked out in whole numbers, so this doesn't share the program's rounding.
-test "failures are at two temperatures just when they're 5 °C apart as written" (seed: u32) {
-  var rng = random.new(seed)
-  for _ in 0..50 {
-    places = rng.below(13)
-    degree = 10.pow(places)
-
-    // Floats are spaced differently on each side of a power of two, so many gaps straddle one.
-    near = if rng.below(2) == 0 { 2.pow(rng.below(10)) } else { rng.below(1000) - 260 }
-    coolest = near * degree - rng.below(5 * degree)
-    gap = [5 * degree, 5 * degree - 1, rng.below(10 * degree)][rng.below(3)]
-    var log = survivors(written(coolest - 5 * degree, places), 168.0, 9)
-      + found(written(coolest + 20 * degree, places), 0.0, 1.0, 0, 9)
-    for above in [0, gap, rng.below(gap + 1)] {
-      (oven, hours) = (written(coolest + above, places), any_hours(edit rng))
-      log += if rng.below(2) == 0 { failures(oven, [hours]) } else { found(oven, 0.0, hours, 3, 9) }
-    }
-
-    rng.shuffle(edit log)
-    shape: GivenShape? = if rng.below(2) == 0 { none } else { 1.0 }
-    var is_one_oven = false
-    _ = fit(log, shape) catch refusal { is_one_oven = refusal is :one_temperature }
-    expect is_one_oven == (gap < 5 * degree)
-  }
-}
-
 // This log's peak is at 1.1241 eV, but it's so flat that the slopes also round to zero at 1.1272.
 test "a level stretch of the likelihood isn't taken for its peak" {
   log = found(105.0, 24.0, 1000.0, 5, 0) + found(150.0, 8.0, 24.0, 100_000, 0)
@@ -557,69 +410,6 @@ test "however flat a peak is, any energy that's given is the peak's own" (seed: 
 }
 
 // A search that ends at an energy that isn't positive has settled too.
-fn expect_settles(log: [Observation], shape: GivenShape?) {
+pub fn expect_settles(log: [Observation], shape: GivenShape?) {
   _ = fit(log, shape) catch :not_positive { return }
-}
-
-// Its likelihood is a straight slope on one side of a narrow bend, and level on the other.
-fn lost_oven(edit rng: random.Rng) -> List<Observation> {
-  found(150.0 + rng.float() * 100.0, 0.0, any_hours(edit rng), any_count(edit rng), 0)
-}
-
-// Two ovens that each have failures and survivors are enough for a peak at any shape.
-test "a hot oven that lost every unit at once never stops a fit at a given shape" (seed: u32) {
-  var rng = random.new(seed)
-  for _ in 0..20 {
-    var log = lost_oven(edit rng)
-    for oven in any_ovens(edit rng, 2) {
-      log += found(oven, 0.0, any_hours(edit rng), any_count(edit rng), any_count(edit rng))
-    }
-
-    expect_settles(log, any_shape(edit rng))
-  }
-}
-
-// Only the hot oven keeps the cooler failures from turning the energy negative.
-test "a hot oven that lost every unit at once can be all that holds the energy up" (seed: u32) {
-  var rng = random.new(seed)
-  shape: GivenShape? = each(none, 1.0)
-  for _ in 0..20 {
-    var log = lost_oven(edit rng) + survivors(85.0, 168.0, any_count(edit rng))
-    for oven in [85.0] + List.filled_by(1 + rng.below(5), _ => 84.9 - rng.float()) {
-      log += failures(oven, [1.0 + rng.float() * 160.0])
-    }
-
-    expect_settles(log, shape)
-  }
-}
-
-// Lives that differ by a twenty-thousandth have a shape of nearly 50,000.
-test "a hot oven that was sure to lose every unit leaves even a steep fit as it was" (seed: u32) {
-  var rng = random.new(seed)
-  for _ in 0..20 {
-    (life, speedup) = (1.0 + rng.float() * 100.0, 2.0 + rng.float() * 8.0)
-    times: List<Hours> = [life, life * (1.0 + 0.00005 * 10.0.pow(rng.float() * 4.0))]
-    log = failures(55.0, times) + failures(60.0, times.map(hours => hours / speedup))
-    lost = found(150.0 + rng.float() * 100.0, 0.0, 168.0, any_count(edit rng), 0)
-    expect (fit(log + lost).energy - fit(log).energy).abs() < 1e-6
-  }
-}
-
-test "cold survivors never stop a fit, and leave it as it was if they couldn't age" (seed: u32) {
-  var rng = random.new(seed)
-  cold: Celsius = each(25.0, -40.0, -196.0, -273.0)
-  for _ in 0..20 {
-    shape = any_shape(edit rng)
-    ovens = any_ovens(edit rng, 2).map(oven => oven_with_failures(edit rng, oven, shape))
-    (hours, count) = (any_hours(edit rng), any_count(edit rng))
-    log = ovens[0].lines + ovens[1].lines + survivors(cold, hours, count)
-    expect_settles(log, shape)
-
-    energy = energy_between(ovens[0], ovens[1], shape)
-    slowdown = energy * (plain_coldness(cold) - plain_coldness(ovens[0].oven))
-    expected_failures = F64(count) * (ovens[0].log_rate + shape * (hours.ln() - slowdown)).exp()
-    if energy > 0.0001 and expected_failures < 1e-20 {
-      expect (fit(log, shape).energy / energy - 1.0).abs() < 1e-6
-    }
-  }
 }

@@ -13,7 +13,7 @@ const boards_fit = """
 
   """
 
-fn with_tool(scene: fn()) {
+pub fn with_tool(scene: fn()) {
   scenarios.run(
     main,
     autostart: false,
@@ -32,7 +32,7 @@ test "the log comes from a file or from standard input" with scenarios {
   })
 }
 
-const one_year = "--field-hours 8760 --use-temp 55"
+pub const one_year = "--field-hours 8760 --use-temp 55"
 
 test "the log's own ovens are timed, unless others are named" with scenarios {
   with_tool(() => {
@@ -118,7 +118,7 @@ test "an oven that would never finish gets no time, and the others still do" wit
   })
 }
 
-fn expect_usage_error(arguments: Str, message: Str) {
+pub fn expect_usage_error(arguments: Str, message: Str) {
   run = run_command("boards.csv {arguments}")
   expect run.exit_code == 2 and run.stdout == ""
   expect run.stderr.contains(message)
@@ -149,16 +149,19 @@ test "rejected lines are listed, and leave the fit as it was" with scenarios {
 }
 
 // These are written out, so that a change to the program's own wording is noticed.
-const no_failures = "burnin: the log has no failures to fit\n"
-const too_close = "burnin: a fit needs failures at two or more temperatures, at least 5 °C apart\n"
-const unsettled = "burnin: the fit didn't settle. The log may need more failures, at different hours, or a known shape from --shape\n"
-const unsettled_at_shape = "burnin: the fit didn't settle at the given shape\n"
+pub const no_failures = "burnin: the log has no failures to fit\n"
+
+pub const too_close =
+  "burnin: a fit needs failures at two or more temperatures, at least 5 °C apart\n"
+
+pub const unsettled = "burnin: the fit didn't settle. The log may need more failures, at different hours, or a known shape from --shape\n"
+pub const unsettled_at_shape = "burnin: the fit didn't settle at the given shape\n"
 
 const not_positive =
   "burnin: the fitted activation energy isn't positive, so heat doesn't speed up failures\n"
 
 // Expects every line to be used, and only the counts and these messages to be printed.
-fn expect_refusal(arguments: Str, log: Str, failed: Int, running: Int, messages: Str) {
+pub fn expect_refusal(arguments: Str, log: Str, failed: Int, running: Int, messages: Str) {
   expect run_command(arguments, input: log) == CommandResult {
     exit_code: 3,
     stdout: "Lines: {log.lines().size} used, 0 rejected\n"
@@ -477,7 +480,7 @@ test "readings that are written wrongly are listed, and the rest are fitted" wit
   })
 }
 
-const read_once = """
+pub const read_once = """
   105, 168, 990, 10 failed since 0
   125, 168, 976, 24 failed since 0
   150, 168, 941, 59 failed since 0
@@ -701,62 +704,6 @@ test "cooler ovens need no lower bound, but may need too many minutes" with scen
   })
 }
 
-test "one oven whose failures have their measured temperatures gets no fit" with scenarios {
-  log = """
-    125.2, 0.8, 0
-    124.9, 5.2, 0
-    125.3, 21, 0
-    125.1, 47.5, 0
-    125.2, 96, 0
-    125.1, 151, 0
-    125, 168, 194, no failure
-
-    """
-
-  with_tool(() => {
-    expect_refusal("{one_year} --confidence 99{each("", " --shape 0.5")}", log, 6, 194, too_close)
-  })
-}
-
-// As floats, these two temperatures are a little less than 5 apart.
-test "failures that are exactly 5 °C apart as written are fitted" with scenarios {
-  log = "123.2, 168, 19800, 200 failed since 0\n128.2, 168, 19740, 260 failed since 0\n"
-  with_tool(() => {
-    expect run_command("{one_year} --shape 1", input: log) == CommandResult {
-      stdout: """
-        Lines: 2 used, 0 rejected
-        Units: 460 failed, 39540 still running
-
-        Activation energy: 0.7235 eV (standard error 0.2579, 95% interval 0.2181 to 1.2288)
-        Weibull shape: 1.0000 (given)
-
-        To cover 8760 field hours at 55 °C:
-        Oven °C  Acceleration  Minutes
-          123.2         81.63     6439
-          128.2        106.28     4946
-
-        """,
-    }
-  })
-}
-
-test "survivors, readings with 0 failed and rejected lines don't widen the gap" with scenarios {
-  log = """
-    123.2, 168, 19800, 200 failed since 0
-    128.1, 168, 19740, 260 failed since 0
-    85, 168, 500, no failure
-    105, 168, 50, 0 failed since 0
-    150, 0, 0
-
-    """
-
-  with_tool(() => {
-    run = run_command("{one_year} --shape 1", input: log)
-    expect run.exit_code == 3 and run.stderr.contains("at least 5 °C apart")
-    expect run.stdout == "Lines: 4 used, 1 rejected\nUnits: 460 failed, 40090 still running\n"
-  })
-}
-
 fn cut_short_warning(line_number: Int) -> Text {
   "burnin: warning: line {line_number} has no line ending, so the log may have been cut short\n"
 }
@@ -804,115 +751,6 @@ test "a cut anywhere but after a line feed adds one warning, and changes nothing
 fn run_on(arguments: Str, log: [u8]) -> CommandResult {
   scenarios.write_file("cut.csv", log)
   run_command(arguments, input: log)
-}
-
-const lost_at_once = """
-  100, 8, 5, 1 failed since 0
-  105, 500, 2649, 2351 failed since 0
-  175, 8, 0, 5000 failed since 0
-
-  """
-
-const lost_beside_survivors = """
-  84.9, 108, 0
-  84.5, 47, 0
-  85, 70, 0
-  85, 159, 0
-  84.9, 129, 0
-  85, 168, 5000, no failure
-  175, 48, 0, 5 failed since 0
-
-  """
-
-test "a log is fitted though its hottest oven lost every unit by its first reading" with scenarios {
-  with_tool(() => {
-    expect run_command("--shape 1", input: lost_at_once) == CommandResult {
-      stdout: """
-        Lines: 3 used, 0 rejected
-        Units: 7352 failed, 2654 still running
-
-        Activation energy: 1.5020 eV (standard error 0.2037, 95% interval 1.1028 to 1.9012)
-        Weibull shape: 1.0000 (given)
-
-        """,
-    }
-
-    expect run_command("{one_year} --oven 125", input: lost_beside_survivors) == CommandResult {
-      stdout: """
-        Lines: 7 used, 0 rejected
-        Units: 10 failed, 5000 still running
-
-        Activation energy: 1.0035 eV (standard error 0.4955, 95% interval 0.0324 to 1.9746)
-        Weibull shape: 1.7113 (standard error 0.7652)
-
-        To cover 8760 field hours at 55 °C:
-        Oven °C  Acceleration  Minutes
-            125        512.37     1026
-
-        """,
-    }
-  })
-}
-
-test "the reviews' other logs with such an oven are fitted" with scenarios {
-  (arguments, log, energy) = each(
-    (
-      "--shape 3",
-      "105, 24, 20\n125, 1000, 87, 913 failed since 0\n150, 48, 0, 1000 failed since 0\n",
-      "2.0204 eV (standard error 0.0717,",
-    ),
-    (
-      "--shape 3",
-      "100, 8, 0\n105, 96, 37, 40 failed since 0\n175, 8, 0, 77 failed since 0\n",
-      "0.6908 eV (standard error 0.0847,",
-    ),
-    ("--shape 1", lost_beside_survivors, "1.5803 eV (standard error 0.5778,"),
-    (
-      "",
-      "125, 162, 0\n124.9, 139, 0\n125, 168, 5000, no failure\n150, 24, 0, 10 failed since 0\n",
-      "1.8188 eV (standard error 0.5994,",
-    ),
-    (
-      "",
-      "85, 67, 0\n84.9, 133, 0\n85, 168, 1000, no failure\n150, 24, 0, 5 failed since 0\n",
-      "1.3827 eV (standard error 1.1406,",
-    ),
-  )
-
-  with_tool(() => {
-    run = run_command(arguments, input: log)
-    expect run.exit_code == 0 and run.stdout.contains("Activation energy: {energy}")
-  })
-}
-
-test "survivors that were too cold to age don't stop a fit at a steep shape" with scenarios {
-  log = """
-    150, 12.2, 0
-    150, 14.7, 0
-    180.6, 0.135, 0
-    180.0, 0.178, 0
-    179.6, 0.185, 0
-    179.7, 0.266, 0
-    179.6, 0.356, 195
-    170, 0.014, 0
-    170, 0.0239, 0
-    169.8, 0.0251, 99997
-
-    """
-
-  fitted = """
-    Activation energy: 1.8391 eV (standard error 0.0389, 95% interval 1.7628 to 1.9153)
-    Weibull shape: 10.0000 (given)
-
-    """
-
-  with_tool(() => {
-    expect run_command("--shape 10", input: log).stdout.ends_with(fitted)
-    expect run_command("--shape 10", input: "{log}-40, 8760, 10000, no failure\n")
-      == CommandResult {
-        stdout: "Lines: 11 used, 0 rejected\nUnits: 10 failed, 110192 still running\n\n{fitted}",
-      }
-  })
 }
 
 test "a spreadsheet's failures, with an empty fourth field, are used" with scenarios {

@@ -487,86 +487,6 @@ pub const read_once = """
 
   """
 
-test "readings that can't be fitted are refused, with a hint if no shape was given" with scenarios {
-  all_at_first = """
-    105, 24, 0, 2 failed since 0
-    105, 168, 198, 0 failed since 24
-    150, 24, 0, 11 failed since 0
-    150, 168, 189, 0 failed since 24
-    """
-
-  one_oven = """
-    105, 168, 200, 0 failed since 0
-    150, 24, 0, 6 failed since 0
-    150, 168, 189, 5 failed since 24
-    """
-
-  all_lost = "105, 168, 200, 4 failed since 0\n150, 24, 0, 6 failed since 0\n"
-  with_tool(() => {
-    expect_refusal(one_year, read_once, 93, 2907, unsettled)
-    expect_refusal("{one_year} --shape 0.5", all_lost, 10, 200, unsettled_at_shape)
-
-    // These two have no last line feed, so the refusal follows that warning.
-    expect_refusal(one_year, all_at_first, 13, 387, cut_short_warning(4) + unsettled)
-    expect_refusal("--shape 0.5", one_oven, 11, 389, cut_short_warning(3) + too_close)
-  })
-}
-
-test "a known shape gives one reading in each oven a fit, and the last one counts" with scenarios {
-  arguments = "{each("", "--shape 2 ")}{one_year} --oven 140 --oven 125 --shape 0.5"
-  with_tool(() => {
-    expect run_command(arguments, input: read_once) == CommandResult {
-      stdout: """
-        Lines: 3 used, 0 rejected
-        Units: 93 failed, 2907 still running
-
-        Activation energy: 1.0913 eV (standard error 0.1826, 95% interval 0.7335 to 1.4492)
-        Weibull shape: 0.5000 (given)
-
-        To cover 8760 field hours at 55 °C:
-        Oven °C  Acceleration  Minutes
-            125        884.64      595
-            140       2807.40      188
-
-        """,
-    }
-  })
-}
-
-test "a shape can be given for a log without readings" with scenarios {
-  log = "100, 100, 0\n100, 300, 8\n150, 10, 0\n150, 20, 0\n150, 40, 1\n"
-  with_tool(() => {
-    expect run_command("--field-hours 1000 --use-temp 55 --shape 1", input: log) == CommandResult {
-      stdout: """
-        Lines: 5 used, 0 rejected
-        Units: 5 failed, 9 still running
-
-        Activation energy: 0.9912 eV (standard error 0.2484, 95% interval 0.5043 to 1.4781)
-        Weibull shape: 1.0000 (given)
-
-        To cover 1000 field hours at 55 °C:
-        Oven °C  Acceleration  Minutes
-            100         68.52      876
-            150       2616.27       23
-
-        """,
-    }
-  })
-}
-
-test "a shape has to be from 0.01 to 100" with scenarios {
-  with_tool(() => {
-    for shape in ["0.0099", "100.01", "0", "-1", "nan", "inf", "half", "", "1 --shape 0"] {
-      expect_usage_error("--shape {shape}", "--shape")
-    }
-
-    for shape in ["0.0100", "100.0000"] {
-      run = run_command("--shape {shape}", input: read_once)
-      expect run.exit_code == 0 and run.stdout.ends_with("Weibull shape: {shape} (given)\n")
-    }
-  })
-}
-
 test "at a confidence, the table names it and shows the energy behind each row" with scenarios {
   with_tool(() => {
     expect run_command("readings.csv {one_year} --confidence 90") == CommandResult {
@@ -704,7 +624,7 @@ test "cooler ovens need no lower bound, but may need too many minutes" with scen
   })
 }
 
-fn cut_short_warning(line_number: Int) -> Text {
+pub fn cut_short_warning(line_number: Int) -> Text {
   "burnin: warning: line {line_number} has no line ending, so the log may have been cut short\n"
 }
 

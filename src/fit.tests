@@ -1,12 +1,12 @@
 // Tests the fit's numbers. Other subjects have files of their own: oven_gap.tests for the 5 °C
 // rule, and fit_settling, fit_given_shape, fit_lost_oven and fit_cold_survivors.
 import random
-import ./failure_log { Observation, Reading }
+import ./failure_log { Reading }
 import ./log_helpers {
   as_readings, failures, found, log_with_energy, simulated_log, simulated_readings, survivors,
 }
 import ./plain_model { boltzmann, plain_likelihood_of_readings, plain_log_likelihood }
-import ./units { Celsius, GivenShape, Hours }
+import ./units { Celsius, Hours }
 
 // ---- Helpers that other files share ----
 

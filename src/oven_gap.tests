@@ -6,8 +6,8 @@ import ./log_helpers { any_hours, failures, found, survivors }
 import ./main { expect_refusal, one_year, too_close, with_tool }
 import ./model { Model }
 import ./plain_model { plain_coldness }
-import ./units { GivenShape, Hours }
 import ./search
+import ./units { GivenShape, Hours }
 
 // ---- Which units count ----
 

@@ -7,6 +7,7 @@ import server/scenarios { CommandResult, run_command }
 
 pub const boards: Str = embed "../samples/boards.csv"
 pub const readings: Str = embed "../samples/readings.csv"
+pub const read_once: Str = embed "../samples/once.csv"
 
 // These figures, like the oven times in the tests, were worked out by a separate program.
 pub const boards_fit = """
@@ -24,13 +25,6 @@ pub const readings_fit = """
 
   Activation energy: 1.3310 eV (standard error 0.3414, 95% interval 0.6618 to 2.0002)
   Weibull shape: 0.4955 (standard error 0.0863)
-
-  """
-
-pub const read_once = """
-  105, 168, 990, 10 failed since 0
-  125, 168, 976, 24 failed since 0
-  150, 168, 941, 59 failed since 0
 
   """
 

@@ -104,20 +104,38 @@ test "failures that are exactly 5 °C apart as written are fitted" with scenario
 
 // ---- Ovens that are too close ----
 
+// One oven at 125 °C, with each failure at what a sensor read.
+const noisy_oven = """
+  125.2, 0.8, 0
+  124.9, 5.2, 0
+  125.3, 21, 0
+  125.1, 47.5, 0
+  125.2, 96, 0
+  125.1, 151, 0
+  125, 168, 194, no failure
+
+  """
+
 test "one oven whose failures have their measured temperatures gets no fit" with scenarios {
-  log = """
-    125.2, 0.8, 0
-    124.9, 5.2, 0
-    125.3, 21, 0
-    125.1, 47.5, 0
-    125.2, 96, 0
-    125.1, 151, 0
-    125, 168, 194, no failure
-
-    """
-
   with_tool(() => {
-    expect_refusal("{one_year} --confidence 99{each("", " --shape 0.5")}", log, 6, 194, too_close)
+    expect_refusal(
+      "{one_year} --confidence 99{each("", " --shape 0.5")}",
+      noisy_oven,
+      6,
+      194,
+      too_close,
+    )
+  })
+}
+
+// README.md gives this as a limit of the rule.
+test "an oven that lost every unit at once counts toward the gap, and can let noise through"
+    with scenarios {
+  with_tool(() => {
+    log = "{noisy_oven}150, 24, 0, 5 failed since 0\n"
+    run = run_command("{one_year} --confidence 99 --oven 125", input: log)
+    expect run.exit_code == 0 and run.stderr == ""
+    expect run.stdout.contains("Activation energy: 389.1735 eV") and run.stdout.ends_with(" 1\n")
   })
 }
 
